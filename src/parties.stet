@@ -3,18 +3,51 @@ import json { Json }
 import server/http { Created, Reply, Request, Response, SignedIn }
 import server/private_rows { Private }
 import server/verbs { Verbs }
+import ./access
 import ./names { Name }
-import ./state { database, Party }
+import ./state { database, Party, Role }
 
-pub fn add_routes(edit router: http.Router<Text>) { router.write("POST /parties", create) }
+pub fn add_routes(edit router: http.Router<Text>) {
+  router.write("POST /parties", create)
+  router.read("GET /parties", list)
+  router.write("DELETE /parties/:party", delete)
+}
 
 data NewParty is Json { name: Name }
-data PartyView is Json { id: Text, name: Text }
+data PartyView is Json { id: Text, name: Text, role: Role }
 
 fn create(caller: SignedIn<Text>, request: Request, new: NewParty) -> Response {
   database.write(request, caller, (state, tx) => {
     id = tx.new_id()
     state.parties.insert(id, Private(id, Party { name: new.name, creator: tx.user_id }))
-    Created(PartyView { id, name: new.name }).respond()
+    state.helpers.insert((id, tx.user_id), :host)
+    Created(PartyView { id, name: new.name, role: :host }).respond()
+  })
+}
+
+data Cursor is http.Query { from: Text = "" }
+data PartyPage is Json { parties: List<PartyView>, next: Text? }
+
+fn list(caller: SignedIn<Text>, request: Request, cursor: Cursor) -> PartyPage {
+  database.read(request, state => {
+    rows = state.helpers.all_with_key(it => it.member, caller.id)
+    page = rows.page(cursor.from, 50, ((id, _), role) => {
+      viewer = access.viewer_for(state, caller, id, :see_party)
+      PartyView { id, name: access.party(state, viewer).name, role }
+    })
+
+    PartyPage { parties: page.items, next: page.next }
+  })
+}
+
+fn delete(caller: SignedIn<Text>, request: Request, party: Str) -> Response {
+  database.write(request, caller, (state, tx) => {
+    _ = access.writer_for(state, tx, party, :manage)
+    for (_, member) in state.helpers.all().under(party).keys() {
+      tx.withhold_stored_responses(member)
+    }
+
+    state.remove_party(party)
+    http.empty(204)
   })
 }

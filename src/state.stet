@@ -13,26 +13,91 @@ pub PartyIndexes is store.Indexes<Text, Private<Party>> {
   }
 }
 
+pub type Role = host | relative | caterer
+pub data HelperIndexes { member: store.Index<Text>, host_of: store.Index<Text> }
+
+pub HelperIndexes is store.Indexes<(Text, Text), Role> {
+  fn add_keys(edit self, key: (Text, Text), role: Role) {
+    (party, member) = key
+    @member.add(member)
+    if role is :host { @host_of.add(party) }
+  }
+}
+
+pub data Invitation { role: Role, host: Text, expires: Moment }
+
 // Each private row is owned by its party's id, and is read through access.stet.
 pub type State {
   pub parties: store.Table<Text, Private<Party>, store.InMemory, PartyIndexes> = store.Table(),
+  // The members who work on each party, by party and member.
+  pub helpers: store.Table<(Text, Text), Role, store.InMemory, HelperIndexes> = store.Table(),
+  // By party and the hash of the invitation's code.
+  pub invitations: store.Table<(Text, Text), Invitation> = store.Table(),
 }
 
 pub State is store.Tables
 
 pub const database = saved_state.Database<State>.new()
 
-// Deletes what a closed account leaves behind. The library calls it as that member.
+pub fn State.remove_party(edit self, party: Str) {
+  // A new table won't compile until it's listed here.
+  State { parties: _, helpers: _, invitations: _ } = self
+  @parties.remove(party)
+  _ = @helpers.remove_range(:under(party))
+  _ = @invitations.remove_range(:under(party))
+}
+
+pub fn State.remove_helper(edit self, party: Str, member: Str) {
+  @helpers.remove((party, member))
+  @remove_invitations(party, invitation => invitation.host == member)
+}
+
+pub fn State.remove_invitations(edit self, party: Str, has_ended: fn(Invitation) -> Bool) {
+  for (key, invitation) in @invitations.all().under(party).to_list() {
+    if has_ended(invitation) { @invitations.remove(key) }
+  }
+}
+
+fn State.has_host(self, party: Str) -> Bool { @helpers.count_by(it => it.host_of, party) > 0 }
+
+// Deletes what a closed account leaves behind, including each party that had no other host.
 pub fn State.remove_member(edit self, edit tx: Tx, _member_id: Str) {
-  State { parties: _ } = self  // A new table won't compile until it's listed here.
-  for party in @parties.all_with_key(it => it.creator, tx.user_id).keys() { @parties.remove(party) }
+  for (party, member) in @helpers.all_with_key(it => it.member, tx.user_id).keys() {
+    @remove_helper(party, member)
+    if not @has_host(party) { @remove_party(party) }
+  }
 }
 
 pub State is saved_state.Stored {
   keeps_members = true
 
   fn rules(before: State, after: State, edit tx: Tx) {
-    State { parties } = after  // A new table won't compile until it's listed here.
+    // A new table won't compile until it's listed here.
+    State { parties, helpers, invitations } = after
+
+    is_hosted = helpers.all_changes(
+      before.helpers,
+      ((party, _), _, _) => after.has_host(party) or not parties.has(party),
+    )
+    tx.guard_rule("a party has a host", is_hosted, message: "A party needs at least one host.")
+
+    few_helpers =
+      helpers.all_changes(before.helpers, ((party, _), _, _) => helpers.count_under(party) <= 100)
+    tx.guard_rule(
+      "a party has at most 100 helpers",
+      few_helpers,
+      message: "This party has too many helpers.",
+    )
+
+    few_invitations = invitations.all_changes(
+      before.invitations,
+      ((party, _), _, _) => invitations.count_under(party) <= 100,
+    )
+    tx.guard_rule(
+      "a party has at most 100 invitations",
+      few_invitations,
+      message: "This party has too many unused invitations.",
+    )
 
     few_parties = parties.size() <= before.parties.size()
       or parties.count_by(it => it.creator, tx.user_id) <= 20

@@ -1,0 +1,64 @@
+// Who may do what. Handlers look inside rows only through these functions, and don't test the
+// caller themselves.
+import error
+import server/http
+import server/private_rows { Private, Reader }
+import server/saved_state { Tx }
+import ./state { Party, Role, State }
+
+pub type Action =
+  | see_party  // its name, its helpers and its meal counts
+  | plan       // see the chart, add guests, record replies, move guests and make wishes
+  | manage     // helpers, tables, links, pins and disputes
+
+table may(role: Role, action: Action) -> Bool {
+  :host     | _                   => true
+  :relative | :see_party or :plan => true
+  :caterer  | :see_party          => true
+  _         | _                   => false
+}
+
+// One of a party's helpers. The role and the reader are private, so that handlers can't use them.
+pub check Viewer { reader: Reader, role: Role, pub readonly id: Text }
+
+pub fn viewer_for(state: State, caller: http.SignedIn<Text>, party: Str, action: Action) -> Viewer {
+  claim if succeeds {
+    state.helpers.row((result.reader.owner, caller.id)) == result.role
+  }
+
+  role = permitted_role(state, party, caller.id, action)
+  Viewer { reader: private_rows.read_as(party), role, id: caller.id }
+}
+
+// The same, for whoever a change is made for.
+pub fn writer_for(state: State, tx: Tx, party: Str, action: Action) -> Viewer {
+  claim if succeeds {
+    state.helpers.row((result.reader.owner, tx.user_id)) == result.role
+  }
+
+  role = permitted_role(state, party, tx.user_id, action)
+  Viewer { reader: private_rows.read_as(party), role, id: tx.user_id }
+}
+
+// A stranger gets 404, as if the party didn't exist.
+fn permitted_role(state: State, party: Str, member: Str, action: Action) -> Role {
+  role = error.found(state.helpers.get((party, member)))
+  if not may(role, action) { fail error.forbidden(code: "not_allowed") }
+  role
+}
+
+pub fn Viewer.party_id(self) -> Str { @reader.owner }
+
+pub fn Viewer.key(self, id: Str) -> (Text, Text) { (@party_id(), id) }
+
+// Helpers look after what's their own, and hosts after everyone's.
+fn Viewer.acts_for(self, member: Str) -> Bool { @id == member or may(@role, :manage) }
+
+pub fn Viewer.permit_dismissing(self, member: Str) {
+  if not @acts_for(member) { fail error.forbidden(code: "not_allowed") }
+}
+
+pub fn party(state: State, viewer: Viewer) -> Party {
+  stored = state.parties.get(viewer.party_id()) else panic("a helper's party exists")
+  stored.read(viewer.reader) else panic("a party owns its own row")
+}

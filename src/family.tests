@@ -1,0 +1,53 @@
+// The people and the party that the scenes share.
+import json
+import server/scenarios { Reply, TestClient, anonymous, as_user }
+
+pub fn sign_up(name: Str) -> TestClient {
+  as_user(name).with_login(anonymous().post("/join", "name={name}&password={name}+password", :form))
+}
+
+pub fn log_in(name: Str) -> TestClient {
+  as_user(name)
+    .with_login(anonymous().post("/login", "name={name}&password={name}+password", :form))
+}
+
+pub data Family {
+  path: Text,  // the party's
+  host: TestClient,
+  aunt: TestClient,
+  uncle: TestClient,
+  caterer: TestClient,
+}
+
+// Signs up a host, two relatives and a caterer, and gives them a party.
+pub fn Family.new(name: Str = "levy") -> Family {
+  host = sign_up(name)
+  party = host.post("/parties", field("name", "{name} party")).text_at("id")
+  family = Family {
+    path: "/parties/{party}",
+    host,
+    aunt: sign_up("{name}aunt"),
+    uncle: sign_up("{name}uncle"),
+    caterer: sign_up("{name}cook"),
+  }
+
+  _ = family.admit(family.aunt, "relative")
+  _ = family.admit(family.uncle, "relative")
+  _ = family.admit(family.caterer, "caterer")
+  family
+}
+
+pub fn Family.at(self, rest: Str) -> Text { "{@path}/{rest}" }
+
+// A JSON object with one field.
+pub fn field(name: Str, value: Str) -> Text { json.object().put(name, value).finish() }
+
+// Returns the body with which to accept the invitation.
+pub fn Family.invite(self, host: TestClient, role: Str) -> Text {
+  field("code", host.post(@at("invitations"), field("role", role)).text_at("code"))
+}
+
+// Returns the new helper's path.
+pub fn Family.admit(self, member: TestClient, role: Str) -> Text {
+  @at("helpers/{member.post(@at("helpers"), @invite(@host, role)).text_at("id")}")
+}
