@@ -1,0 +1,174 @@
+// One party's seating chart. Only this module can change one.
+//
+// A guest is first placed at a table, along with their group, and then given a seat there if there
+// is room. So a table can overflow, but those who don't fit stay unseated, and nobody is bumped.
+import error
+import json { Json }
+import server/store
+import ./names { Name }
+
+pub type TableId = distinct Text
+pub type GuestId = distinct Text
+pub TableId is Json
+pub GuestId is Json
+
+pub const max_guests = 1_000
+pub const max_tables = 200
+
+pub type Seats = Int where 1 <= it <= max_guests
+pub data Table { name: Name, seats: Seats }
+
+pub type Rsvp = awaited | attending | declined
+
+// What a guest's reply card says.
+pub data Card is Json { name: Name, reply: Rsvp = :awaited, meal: Name = "standard" }
+
+pub data Guest {
+  card: Card,
+  group: Int,              // Linked guests share this number.
+  adult: GuestId? = none,  // A child's required adult.
+  // A guest who declines keeps their table, so as to go back to it if they change their mind.
+  table: TableId? = none,
+  is_seated: Bool = false,
+}
+
+pub fn Guest.is_attending(self) -> Bool { @card.reply is :attending }
+
+pub fn Guest.sits_at(self, at: TableId) -> Bool { @is_seated and @table == at }
+
+pub type Chart {
+  pub readonly tables: Map<TableId, Table> = Map(),
+  pub readonly guests: Map<GuestId, Guest> = Map(),
+  next_group: Int = 0,
+}
+
+pub Chart is store.Row
+pub Chart is Equal
+
+pub fn Chart.new() -> Chart { Chart {} }
+
+pub fn Chart.find_guest(self, id: GuestId) -> read Guest {
+  @guests.get(id) else fail error.new(404, "There's no such guest.", code: "no_such_guest")
+}
+
+pub fn Chart.find_table(self, id: TableId) -> read Table {
+  @tables.get(id) else fail error.new(404, "There's no such table.", code: "no_such_table")
+}
+
+// A child can't be given a seat unless their adult is coming too.
+pub fn Chart.can_sit(self, guest: Guest) -> Bool {
+  if not guest.is_attending() { return false }
+  adult = guest.adult else return true
+  @guests.get(adult) is some(found) and found.is_attending()
+}
+
+pub fn Chart.free_seats(self, at: TableId) -> Int {
+  @tables[at].seats - @guests.count((_, guest) => guest.sits_at(at))
+}
+
+// How many more seats the table would need, to seat everyone who's waiting for it.
+pub fn Chart.overflow(self, at: TableId) -> Int {
+  max(@guests.count((_, guest) => guest.table == at and @can_sit(guest)) - @tables[at].seats, 0)
+}
+
+pub fn Chart.add_table(edit self, id: TableId, take new: Table) {
+  require not @tables.has(id)
+
+  if @tables.size >= max_tables {
+    fail error.conflict("This party has too many tables.", code: "too_many")
+  }
+
+  @tables[id] = new
+}
+
+// Whose group a new guest joins.
+pub type Company = alone | linked_to(GuestId) | child_of(GuestId)
+
+pub fn Chart.add_guest(edit self, id: GuestId, take card: Card, company: Company) {
+  require not @guests.has(id)
+
+  if @guests.size >= max_guests {
+    fail error.conflict("This party has too many guests.", code: "too_many")
+  }
+
+  guest = match company {
+    :alone => Guest { card, group: @next_group }
+    :linked_to(other) => {
+      found = @find_guest(other)
+      Guest { card, group: found.group, table: found.table }
+    }
+    :child_of(adult) => {
+      found = @find_adult(adult)
+      Guest { card, group: found.group, table: found.table, adult }
+    }
+  }
+
+  @next_group += 1
+  @guests[id] = guest
+  @seat_group_of(id)
+}
+
+fn Chart.find_adult(self, id: GuestId) -> read Guest {
+  found = @find_guest(id)
+  if found.adult is not none {
+    fail error.conflict("A child can't be a required adult.", code: "not_an_adult")
+  }
+
+  found
+}
+
+pub fn Chart.set_card(edit self, id: GuestId, take card: Card) {
+  _ = @find_guest(id)
+  if card.reply is not :attending {
+    for other, edit guest in @guests {
+      if other == id or guest.adult == id { guest.is_seated = false }
+    }
+  }
+
+  @guests[id].card = card
+  @seat_waiting()
+}
+
+// Takes a guest's group from one table to another. None is no table.
+pub data Move { guest: GuestId, from: TableId?, to: TableId? }
+pub Move is Json { writes_null = true }
+
+// Makes the moves from wherever their guests are now. If this fails, discard the chart, since some
+// may have been made.
+pub fn Chart.make_moves(edit self, moves: [Move]) {
+  for move in moves {
+    if move.to is some(to) { _ = @find_table(to) }
+    @place_group(@find_guest(move.guest).group, move.to)
+  }
+
+  // The guests who moved sit first, or someone who's waiting could take a seat in mid-swap.
+  for move in moves { @seat_group_of(move.guest) }
+  @seat_waiting()
+}
+
+fn Chart.place_group(edit self, group: Int, to: TableId?) {
+  for _, edit guest in @guests {
+    if guest.group == group and guest.table != to {
+      guest.is_seated = false
+      guest.table = to
+    }
+  }
+}
+
+// Seats all of the group's waiting guests if they fit, and otherwise none of them.
+fn Chart.seat_group_of(edit self, id: GuestId) {
+  group = @guests[id].group
+  at = @guests[id].table else return
+  waiting = @guests
+    .filter((_, guest) => guest.group == group and not guest.is_seated and @can_sit(guest))
+    .keys()
+  if waiting.size > @free_seats(at) { return }
+  for member in waiting { @guests[member].is_seated = true }
+}
+
+// Gives out free seats, in the order of the guest list.
+fn Chart.seat_waiting(edit self) {
+  for id in @guests.keys() {
+    if @guests[id].is_attending() and not @guests[id].is_seated { @seat_group_of(id) }
+  }
+}
