@@ -30,6 +30,7 @@ pub data Guest {
   // A guest who declines keeps their table, so as to go back to it if they change their mind.
   table: TableId? = none,
   is_seated: Bool = false,
+  is_pinned: Bool = false,
 }
 
 pub fn Guest.is_attending(self) -> Bool { @card.reply is :attending }
@@ -81,6 +82,38 @@ pub fn Chart.add_table(edit self, id: TableId, take new: Table) {
   @tables[id] = new
 }
 
+// If the table is now too small, its groups sit down again while they fit, with pinned ones first.
+pub fn Chart.set_table(edit self, id: TableId, take new: Table) {
+  _ = @find_table(id)
+  sitters = @guests.filter((_, guest) => guest.sits_at(id))
+  if sitters.size > new.seats {
+    for _, edit guest in @guests {
+      if guest.table == id { guest.is_seated = false }
+    }
+  }
+
+  @tables[id] = new
+  for sitter, guest in sitters {
+    if guest.is_pinned { @seat_group_of(sitter) }
+  }
+
+  for sitter, _ in sitters { @seat_group_of(sitter) }
+  @seat_waiting()
+}
+
+pub fn Chart.remove_table(edit self, id: TableId) {
+  _ = @find_table(id)
+  if @guests.any((_, guest) => guest.table == id and guest.is_pinned) { fail pinned() }
+  for _, edit guest in @guests {
+    if guest.table == id {
+      guest.is_seated = false
+      guest.table = none
+    }
+  }
+
+  @tables.swap_remove(id)
+}
+
 // Whose group a new guest joins.
 pub type Company = alone | linked_to(GuestId) | child_of(GuestId)
 
@@ -129,6 +162,75 @@ pub fn Chart.set_card(edit self, id: GuestId, take card: Card) {
   @seat_waiting()
 }
 
+fn Chart.check_childless(self, id: GuestId) {
+  if @guests.any((_, guest) => guest.adult == id) {
+    fail error.conflict("That guest is a child's required adult.", code: "has_children")
+  }
+}
+
+pub fn Chart.remove_guest(edit self, id: GuestId) {
+  _ = @find_guest(id)
+  @check_childless(id)
+  @guests.swap_remove(id)
+  @seat_waiting()
+}
+
+pub fn Chart.set_pinned(edit self, id: GuestId, is_pinned: Bool) {
+  if @find_guest(id).table is none and is_pinned {
+    fail error.conflict("Give the guest a table before you pin them.", code: "no_table")
+  }
+
+  @guests[id].is_pinned = is_pinned
+}
+
+// Joins two guests' groups, at the other's table, or at this guest's if the other has none.
+pub fn Chart.link(edit self, id: GuestId, other: GuestId) {
+  (joining, joined) = (@find_guest(id).group, @find_guest(other).group)
+  at = @guests[other].table else @guests[id].table
+  @place_group(joining, at)
+  @place_group(joined, at)
+  for _, edit guest in @guests {
+    if guest.group == joining { guest.group = joined }
+  }
+
+  @seat_waiting()
+}
+
+// Gives a guest and their children a group of their own. Nobody changes tables.
+pub fn Chart.unlink(edit self, id: GuestId) {
+  if @find_guest(id).adult is not none {
+    fail error.conflict("A child stays with their required adult.", code: "needs_adult")
+  }
+
+  group = @next_group
+  @next_group += 1
+  for other, edit guest in @guests {
+    if other == id or guest.adult == id { guest.group = group }
+  }
+
+  @seat_waiting()
+}
+
+// Gives a child a required adult, and links the two.
+pub fn Chart.set_adult(edit self, child: GuestId, adult: GuestId) {
+  if child == adult {
+    fail error.conflict("A child can't be their own adult.", code: "not_an_adult")
+  }
+
+  _ = @find_adult(adult)
+  @check_childless(child)
+  @link(child, adult)
+  if not @guests[adult].is_seated { @guests[child].is_seated = false }
+  @guests[child].adult = adult
+  @seat_waiting()
+}
+
+pub fn Chart.clear_adult(edit self, child: GuestId) {
+  _ = @find_guest(child)
+  @guests[child].adult = none
+  @seat_waiting()
+}
+
 // Takes a guest's group from one table to another. None is no table.
 pub data Move { guest: GuestId, from: TableId?, to: TableId? }
 pub Move is Json { writes_null = true }
@@ -146,7 +248,15 @@ pub fn Chart.make_moves(edit self, moves: [Move]) {
   @seat_waiting()
 }
 
+fn pinned() -> error.Error {
+  error.conflict("That would move a pinned guest.", code: "pinned")
+}
+
 fn Chart.place_group(edit self, group: Int, to: TableId?) {
+  if @guests.any((_, guest) => guest.group == group and guest.is_pinned and guest.table != to) {
+    fail pinned()
+  }
+
   for _, edit guest in @guests {
     if guest.group == group and guest.table != to {
       guest.is_seated = false

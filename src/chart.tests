@@ -45,3 +45,114 @@ test "a chart has at most 1,000 guests and 200 tables" {
   expect chart.add_guest("more", card, :alone) fails error.Error { status: 409, .. }
   expect chart.add_table("more", round) fails error.Error { status: 409, .. }
 }
+
+test "a pin holds a guest's whole group at its table" {
+  var chart = sketch("A3 gran+pa; B3 cy")
+  chart.set_pinned("gran", true)
+  expect chart.make_moves(moves("pa A B")) fails e and e.client_code() == "pinned"
+  expect chart.link("pa", "cy") fails error.Error { status: 409, .. }
+  expect chart.remove_table("A") fails error.Error { status: 409, .. }
+
+  chart.link("cy", "pa")
+  expect show(chart) == "A gran pa cy; B"
+}
+
+test "a table that shrinks keeps its pinned guests first" {
+  var chart = sketch("A5 ann+bo cy gran+pa")
+  chart.set_pinned("pa", true)
+  chart.set_table("A", Table { name: "A", seats: 3 })
+  expect show(chart) == "A (ann) (bo) cy gran pa"
+}
+
+test "an adult who is unlinked takes their children along" {
+  var chart = sketch("A3 mom+dad+kid<; B3")
+  expect chart.unlink("kid") fails e and e.client_code() == "needs_adult"
+  expect chart.remove_guest("mom") fails error.Error { status: 409, .. }
+
+  chart.unlink("mom")
+  chart.make_moves(moves("kid A B"))
+  expect show(chart) == "A dad; B mom kid"
+}
+
+test "a child whose adult declined gets a seat with a new one" {
+  var chart = sketch("A2 mom+kid<; B2 aunt")
+  reply(edit chart, "mom", :declined)
+  chart.set_adult("kid", "aunt")
+  expect show(chart) == "A; B kid aunt"
+}
+
+type Who = mom | dad | kid | ann | bo | cy | new
+type Where = a | b | c
+type FewSeats = Int where 1 <= it <= 5
+
+type Step =
+  | add(Who, Who?, Bool)
+  | remove(Who)
+  | answer(Who, Rsvp)
+  | move(Who, Where?)
+  | swap(Who, Who)
+  | pin(Who, Bool)
+  | link(Who, Who)
+  | unlink(Who)
+  | adult(Who, Who?)
+  | resize(Where, FewSeats)
+  | fold(Where)
+
+fn Who.id(self) -> GuestId { GuestId(@name) }
+fn Where.id(self) -> TableId { TableId(@name.upper_ascii()) }
+
+fn take_step(edit chart: Chart, step: Step) {
+  match step {
+    :add(who, other, is_child) => if not chart.guests.has(who.id()) {
+      company: Company = match other {
+        none => :alone
+        some(adult) if is_child => :child_of(adult.id())
+        some(partner) => :linked_to(partner.id())
+      }
+
+      chart.add_guest(who.id(), Card { name: who.name, reply: :attending }, company)
+    }
+    :remove(who) => chart.remove_guest(who.id())
+    :answer(who, rsvp) => reply(edit chart, who.id(), rsvp)
+    :move(who, to) => chart.make_moves([Move { guest: who.id(), from: none, to: to?.id() }])
+    :swap(one, other) => {
+      (here, there) = (chart.find_guest(one.id()).table, chart.find_guest(other.id()).table)
+      chart.make_moves([
+        Move { guest: one.id(), from: here, to: there },
+        Move { guest: other.id(), from: there, to: here },
+      ])
+    }
+    :pin(who, is_pinned) => chart.set_pinned(who.id(), is_pinned)
+    :link(who, other) => chart.link(who.id(), other.id())
+    :unlink(who) => chart.unlink(who.id())
+    :adult(who, some(adult)) => chart.set_adult(who.id(), adult.id())
+    :adult(who, none) => chart.clear_adult(who.id())
+    :resize(at, seats) => chart.set_table(at.id(), Table { name: at.name, seats })
+    :fold(at) => chart.remove_table(at.id())
+  }
+}
+
+fn is_waiting(chart: Chart, guest: Guest) -> Bool {
+  has_adult = guest.adult is not some(adult) or chart.guests[adult].card.reply is :attending
+  guest.card.reply is :attending and has_adult and not guest.is_seated
+}
+
+test "after any edits, groups are whole and nobody waits for seats that are free" (
+  steps: List<Step>,
+) {
+  var chart = sketch("A4 mom+dad+kid<; B2 ann+bo; C2 cy")
+  for step in steps {
+    var edited = copy chart
+    take_step(edit edited, step) catch _ { continue }
+    chart = edited
+    guests = chart.guests.values()
+    for guest in guests {
+      group = guests.filter(other => other.group == guest.group)
+      expect group.all(other => other.table == guest.table)
+      at = guest.table else continue
+      free = chart.tables[at].seats - guests.count(other => other.is_seated and other.table == at)
+      expect free >= 0
+      if is_waiting(chart, guest) { expect group.count(other => is_waiting(chart, other)) > free }
+    }
+  }
+}
