@@ -4,6 +4,7 @@ import error
 import server/http
 import server/private_rows { Private, Reader }
 import server/saved_state { Tx }
+import ./chart as charts { Chart }
 import ./state { Party, Role, State }
 
 pub type Action =
@@ -61,4 +62,16 @@ pub fn Viewer.permit_dismissing(self, member: Str) {
 pub fn party(state: State, viewer: Viewer) -> Party {
   stored = state.parties.get(viewer.party_id()) else panic("a helper's party exists")
   stored.read(viewer.reader) else panic("a party owns its own row")
+}
+
+pub fn chart(state: State, viewer: Viewer) -> Chart {
+  claim if succeeds { viewer.role is not :caterer }
+
+  if not may(viewer.role, :plan) { fail error.forbidden(code: "not_allowed") }
+  stored_chart(state, viewer)
+}
+
+fn stored_chart(state: State, viewer: Viewer) -> Chart {
+  stored = state.charts.get(viewer.party_id()) else panic("each party has a chart")
+  stored.read(viewer.reader) else panic("a party owns its chart")
 }

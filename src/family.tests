@@ -51,3 +51,20 @@ pub fn Family.invite(self, host: TestClient, role: Str) -> Text {
 pub fn Family.admit(self, member: TestClient, role: Str) -> Text {
   @at("helpers/{member.post(@at("helpers"), @invite(@host, role)).text_at("id")}")
 }
+
+pub fn Family.add_table(self, name: Str, seats: Int) -> Text {
+  @host.post(@at("tables"), json.object().put("name", name).put("seats", seats).finish())
+    .text_at("id")
+}
+
+// Adds a guest who is attending.
+pub fn Family.add_guest(self, name: Str) -> Text {
+  @aunt.post(@at("guests"), json.object().put("name", name).put("reply", "attending").finish())
+    .text_at("id")
+}
+
+pub fn Family.reply(self, guest: Str, reply: Str) {
+  expect @uncle.patch(@at("guests/{guest}"), field("reply", reply)).status() == 200
+}
+
+pub fn Family.chart(self) -> Reply { @aunt.get(@at("chart")) }

@@ -12,12 +12,14 @@ import server/saved_state
 import ./accounts
 import ./helpers
 import ./parties
+import ./planning
 import ./state { database }
 
 fn add_routes(edit router: http.Router<Text>) {
   accounts.add_routes(edit router)
   parties.add_routes(edit router)
   helpers.add_routes(edit router)
+  planning.add_routes(edit router)
   router.health("/healthz", () => true)
 }
 

@@ -1,24 +1,40 @@
 // These tests run the real server on a simulated network, disk and clock.
+import json
 import server/access_test { Customer }
 import server/request_search
 import server/scenarios {
-  Reply, TestClient, anonymous, as_user, becomes_true, day, kill, move_clock, start, wait,
+  Reply, TestClient, anonymous, as_user, becomes_true, day, kill, move_clock, power_loss, start,
+  wait,
 }
 import ./family { Family, field, log_in, sign_up }
 
 fn with_server(scenario: fn()) { scenarios.run(main, scenario) }
+
+const hosts_only: List<Text> = [
+  "DELETE /parties/:party",
+  "POST DELETE /parties/:party/invitations",
+  "POST PATCH DELETE /parties/:party/tables/*",
+  "PUT DELETE /parties/:party/guests/*",
+]
+
+const family_only: List<Text> = ["GET /parties/:party/chart", "POST PATCH /parties/:party/guests/*"]
 
 fn set_up_customer(name: Str) -> Customer {
   family = Family(name)
   spare = sign_up("{name}spare")
   spare_path = family.admit(spare, "host")
   second_login = log_in(name)
+  _ = family.add_table("{name} round", 1)
+  (first, second) = (family.add_guest("{name} first"), family.add_guest("{name} second"))
+  for tie in ["adult", "link"] {
+    _ = family.host.put(family.at("guests/{first}/{tie}"), field("guest", second))
+    _ = family.host.delete(family.at("guests/{first}/{tie}"))
+  }
+
   Customer {
-    people: [family.host, family.aunt, family.caterer],
-    refused: [
-      (family.aunt, "POST DELETE /parties/:party/invitations"),
-      (family.caterer, "POST DELETE /parties/:party/invitations"),
-    ],
+    people: [family.host, family.aunt, family.uncle, family.caterer],
+    refused: hosts_only.map(route => (family.aunt, route))
+      + (hosts_only + family_only).map(route => (family.caterer, route)),
     leavers: [
       (spare, family.host.new_request("DELETE", spare_path, "")),
       (second_login, second_login.new_request("POST", "/logout", "")),
@@ -110,5 +126,44 @@ test "a party keeps a host, and goes with its last host's account" with scenario
     expect cohost.delete(membership).status() == 409
     expect cohost.delete("/me").status() == 204
     expect becomes_true(1m, () => family.uncle.get("/parties").int_at("parties.size") == 0)
+  })
+}
+
+test "relatives keep the guest list, and it outlasts a power failure" with scenarios {
+  with_server(() => {
+    family = Family()
+    mom = family.add_guest("Mom")
+    child = json.object().put("name", "Kid").put("reply", "attending").put("adult", mom).finish()
+    expect family.aunt.post(family.at("guests"), child).text_at("needs") == "table"
+    family.reply(mom, "declined")
+
+    power_loss()
+    start([])
+    chart = family.chart()
+    expect chart.text_at("not_attending.0.name") == "Mom"
+    expect chart.int_at("unseated.size") == 1 and chart.text_at("unseated.0.needs") == "adult"
+    expect family.caterer.get(family.at("chart")).status() == 403
+  })
+}
+
+test "hosts arrange the tables, links and required adults" with scenarios {
+  with_server(() => {
+    family = Family()
+    (host, round) = (family.host, family.at("tables/{family.add_table("Round", 8)}"))
+    expect host.patch(round, `{"seats":0}`).status() == 400
+    expect host.patch(round, `{"seats":6}`).text_at("name") == "Round"
+    expect family.chart().int_at("tables.0.seats") == 6
+    expect host.delete(round).status() == 204 and host.delete(round).status() == 404
+
+    (mom, kid) = (family.add_guest("Mom"), family.at("guests/{family.add_guest("Kid")}"))
+    group = host.put("{kid}/link", field("guest", mom)).int_at("group")
+    expect family.chart().int_at("unseated.0.group") == group
+    expect host.put("{kid}/adult", field("guest", mom)).text_at("adult") == mom
+    expect host.delete("{kid}/link").text_at("error") == "needs_adult"
+    expect host.delete("{kid}/adult").json_at("adult") == "null"
+    expect host.delete("{kid}/link").int_at("group") != group
+    expect host.put("{kid}/pin", "").text_at("error") == "no_table"
+    expect host.delete(kid).status() == 204
+    expect family.chart().int_at("unseated.size") == 1
   })
 }

@@ -4,6 +4,7 @@ import server/http { Created, Reply, Request, Response, SignedIn }
 import server/private_rows { Private }
 import server/verbs { Verbs }
 import ./access
+import ./chart { Chart }
 import ./names { Name }
 import ./state { database, Party, Role }
 
@@ -21,6 +22,7 @@ fn create(caller: SignedIn<Text>, request: Request, new: NewParty) -> Response {
     id = tx.new_id()
     state.parties.insert(id, Private(id, Party { name: new.name, creator: tx.user_id }))
     state.helpers.insert((id, tx.user_id), :host)
+    state.save_chart(id, Chart())
     Created(PartyView { id, name: new.name, role: :host }).respond()
   })
 }

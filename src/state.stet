@@ -2,6 +2,7 @@
 import server/private_rows { Private }
 import server/saved_state { Tx }
 import server/store
+import ./chart { Chart }
 import ./names { Name }
 
 pub data Party { name: Name, creator: Text }
@@ -33,16 +34,22 @@ pub type State {
   pub helpers: store.Table<(Text, Text), Role, store.InMemory, HelperIndexes> = store.Table(),
   // By party and the hash of the invitation's code.
   pub invitations: store.Table<(Text, Text), Invitation> = store.Table(),
+  pub charts: store.Table<Text, Private<Chart>> = store.Table(),
 }
 
 pub State is store.Tables
 
 pub const database = saved_state.Database<State>.new()
 
+pub fn State.save_chart(edit self, party: Str, take chart: Chart) {
+  @charts.put(party, Private(party, chart))
+}
+
 pub fn State.remove_party(edit self, party: Str) {
   // A new table won't compile until it's listed here.
-  State { parties: _, helpers: _, invitations: _ } = self
+  State { parties: _, helpers: _, invitations: _, charts: _ } = self
   @parties.remove(party)
+  @charts.remove(party)
   _ = @helpers.remove_range(:under(party))
   _ = @invitations.remove_range(:under(party))
 }
@@ -73,7 +80,7 @@ pub State is saved_state.Stored {
 
   fn rules(before: State, after: State, edit tx: Tx) {
     // A new table won't compile until it's listed here.
-    State { parties, helpers, invitations } = after
+    State { parties, helpers, invitations, charts: _ } = after
 
     is_hosted = helpers.all_changes(
       before.helpers,

@@ -1,0 +1,76 @@
+// The chart as relatives see it.
+import json { Json }
+import ./chart { Chart, Guest, GuestId, Rsvp, TableId }
+
+// What an unseated guest is waiting for.
+pub type Need = table | room | adult
+
+pub data GuestView {
+  id: GuestId,
+  name: Text,
+  reply: Rsvp,
+  meal: Text,
+  table: TableId?,
+  group: Int,
+  adult: GuestId?,
+  pinned: Bool,
+  needs: Need?,
+}
+
+pub GuestView is Json { writes_null = true }
+
+pub data TableView is Json {
+  id: TableId,
+  name: Text,
+  seats: Int,
+  overflow: Int,
+  guests: List<GuestView>,
+}
+
+pub data ChartView is Json {
+  tables: List<TableView>,
+  unseated: List<GuestView>,
+  not_attending: List<GuestView>,
+}
+
+pub fn ChartView.new(chart: Chart) -> ChartView {
+  ChartView {
+    tables: chart.tables.keys().map(at => table_view(chart, at)),
+    unseated: guests_where(chart, guest => guest.is_attending() and not guest.is_seated),
+    not_attending: guests_where(chart, guest => not guest.is_attending()),
+  }
+}
+
+fn table_view(chart: Chart, at: TableId) -> TableView {
+  TableView {
+    id: at,
+    name: chart.tables[at].name,
+    seats: chart.tables[at].seats,
+    overflow: chart.overflow(at),
+    guests: guests_where(chart, guest => guest.sits_at(at)),
+  }
+}
+
+fn guests_where(chart: Chart, is_wanted: fn(Guest) -> Bool) -> List<GuestView> {
+  chart.guests.keys().filter(id => is_wanted(chart.guests[id])).map(id => GuestView(chart, id))
+}
+
+pub fn GuestView.new(chart: Chart, id: GuestId) -> GuestView {
+  guest = chart.guests[id]
+  GuestView {
+    id,
+    name: guest.card.name,
+    reply: guest.card.reply,
+    meal: guest.card.meal,
+    table: guest.table,
+    group: guest.group,
+    adult: guest.adult,
+    pinned: guest.is_pinned,
+    needs: need(chart, guest),
+  }
+}
+
+fn need(chart: Chart, guest: Guest) -> Need? {
+  if guest.is_seated or not guest.is_attending() { return none }
+  if not chart.can_sit(guest) { :adult } else if guest.table is none { :table } else { :room }
+}

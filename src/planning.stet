@@ -1,0 +1,169 @@
+// The routes for a chart's tables and guests.
+import error
+import json { Json }
+import server/http { Created, Reply, Request, Response, SignedIn }
+import server/saved_state { Tx }
+import server/verbs { Verbs }
+import ./access { Action }
+import ./chart { Card, Chart, Company, GuestId, Rsvp, Seats, Table, TableId }
+import ./chart_view { ChartView, GuestView }
+import ./names { Name }
+import ./state { database }
+
+pub fn add_routes(edit router: http.Router<Text>) {
+  router.read("GET /parties/:party/chart", show_chart)
+  router.write("POST /parties/:party/tables", add_table)
+  router.write("PATCH /parties/:party/tables/:id", change_table)
+  router.write("DELETE /parties/:party/tables/:id", remove_table)
+  router.write("POST /parties/:party/guests", add_guest)
+  router.write("PATCH /parties/:party/guests/:id", change_card)
+  router.write("DELETE /parties/:party/guests/:id", remove_guest)
+  router.write("PUT /parties/:party/guests/:id/pin", pin)
+  router.write("DELETE /parties/:party/guests/:id/pin", unpin)
+  router.write("PUT /parties/:party/guests/:id/link", link)
+  router.write("DELETE /parties/:party/guests/:id/link", unlink)
+  router.write("PUT /parties/:party/guests/:id/adult", set_adult)
+  router.write("DELETE /parties/:party/guests/:id/adult", clear_adult)
+}
+
+type Caller = SignedIn<Text>
+
+fn show_chart(caller: Caller, request: Request, party: Str) -> ChartView {
+  database.read(request, state => {
+    ChartView(access.chart(state, access.viewer_for(state, caller, party, :plan)))
+  })
+}
+
+// Edits the party's chart in one change, if the caller may. Nothing is saved if `change` fails.
+fn edit_chart(
+  caller: Caller,
+  request: Request,
+  party: Str,
+  action: Action,
+  change: fn(edit Chart, edit Tx) -> Response fails error.Error,
+) -> Response {
+  database.write(request, caller, (state, tx) => {
+    var edited = access.chart(state, access.writer_for(state, tx, party, action))
+    response = change(edit edited, edit tx)
+    state.save_chart(party, edited)
+    response
+  })
+}
+
+// A host's edit of one guest, which replies with that guest.
+fn edit_guest(
+  caller: Caller,
+  request: Request,
+  party: Str,
+  id: Str,
+  change: fn(edit Chart, GuestId) fails error.Error,
+) -> Response {
+  edit_chart(caller, request, party, :manage, (chart, _) => {
+    change(edit chart, GuestId(id))
+    http.json_of(200, GuestView(chart, GuestId(id)))
+  })
+}
+
+data TableForm is Json { name: Name, seats: Seats }
+data SavedTable is Json { id: Text, name: Text, seats: Int }
+
+fn add_table(caller: Caller, request: Request, party: Str, form: TableForm) -> Response {
+  edit_chart(caller, request, party, :manage, (chart, tx) => {
+    id = tx.new_id()
+    chart.add_table(TableId(id), Table { name: form.name, seats: form.seats })
+    Created(SavedTable { id, name: form.name, seats: form.seats }).respond()
+  })
+}
+
+fn change_table(
+  caller: Caller,
+  request: Request,
+  party: Str,
+  id: Str,
+  patch: http.Patch<TableForm>,
+) -> Response {
+  edit_chart(caller, request, party, :manage, (chart, _) => {
+    current = chart.find_table(TableId(id))
+    TableForm { name, seats } =
+      patch.applied_to(TableForm { name: current.name, seats: current.seats })
+    chart.set_table(TableId(id), Table { name, seats })
+    http.json_of(200, SavedTable { id, name, seats })
+  })
+}
+
+fn remove_table(caller: Caller, request: Request, party: Str, id: Str) -> Response {
+  edit_chart(caller, request, party, :manage, (chart, _) => {
+    chart.remove_table(TableId(id))
+    http.empty(204)
+  })
+}
+
+data NewGuest is Json {
+  name: Name,
+  reply: Rsvp = :awaited,
+  meal: Name = "standard",
+  linked_to: GuestId?,
+  adult: GuestId?,
+}
+
+fn add_guest(caller: Caller, request: Request, party: Str, new: NewGuest) -> Response {
+  company: Company = match (new.linked_to, new.adult) {
+    (none, none) => :alone
+    (some(other), none) => :linked_to(other)
+    (none, some(adult)) => :child_of(adult)
+    (some(_), some(_)) => fail error.bad_request("Send linked_to or adult, but not both.")
+  }
+
+  edit_chart(caller, request, party, :plan, (chart, tx) => {
+    id = GuestId(tx.new_id())
+    chart.add_guest(id, Card { name: new.name, reply: new.reply, meal: new.meal }, company)
+    Created(GuestView(chart, id)).respond()
+  })
+}
+
+fn change_card(
+  caller: Caller,
+  request: Request,
+  party: Str,
+  id: Str,
+  patch: http.Patch<Card>,
+) -> Response {
+  edit_chart(caller, request, party, :plan, (chart, _) => {
+    guest = GuestId(id)
+    chart.set_card(guest, patch.applied_to(chart.find_guest(guest).card))
+    http.json_of(200, GuestView(chart, guest))
+  })
+}
+
+fn remove_guest(caller: Caller, request: Request, party: Str, id: Str) -> Response {
+  edit_chart(caller, request, party, :manage, (chart, _) => {
+    chart.remove_guest(GuestId(id))
+    http.empty(204)
+  })
+}
+
+fn pin(caller: Caller, request: Request, party: Str, id: Str) -> Response {
+  edit_guest(caller, request, party, id, (chart, guest) => chart.set_pinned(guest, true))
+}
+
+fn unpin(caller: Caller, request: Request, party: Str, id: Str) -> Response {
+  edit_guest(caller, request, party, id, (chart, guest) => chart.set_pinned(guest, false))
+}
+
+data Other is Json { guest: GuestId }
+
+fn link(caller: Caller, request: Request, party: Str, id: Str, other: Other) -> Response {
+  edit_guest(caller, request, party, id, (chart, guest) => chart.link(guest, other.guest))
+}
+
+fn unlink(caller: Caller, request: Request, party: Str, id: Str) -> Response {
+  edit_guest(caller, request, party, id, (chart, guest) => chart.unlink(guest))
+}
+
+fn set_adult(caller: Caller, request: Request, party: Str, id: Str, adult: Other) -> Response {
+  edit_guest(caller, request, party, id, (chart, child) => chart.set_adult(child, adult.guest))
+}
+
+fn clear_adult(caller: Caller, request: Request, party: Str, id: Str) -> Response {
+  edit_guest(caller, request, party, id, (chart, child) => chart.clear_adult(child))
+}
