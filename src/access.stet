@@ -5,7 +5,7 @@ import server/http
 import server/private_rows { Private, Reader }
 import server/saved_state { Tx }
 import ./chart as charts { Chart }
-import ./state { Party, Role, State }
+import ./state { Dispute, Party, Role, State }
 
 pub type Action =
   | see_party  // its name, its helpers and its meal counts
@@ -74,4 +74,19 @@ pub fn chart(state: State, viewer: Viewer) -> Chart {
 fn stored_chart(state: State, viewer: Viewer) -> Chart {
   stored = state.charts.get(viewer.party_id()) else panic("each party has a chart")
   stored.read(viewer.reader) else panic("a party owns its chart")
+}
+
+fn read_dispute(viewer: Viewer, stored: Private<Dispute>) -> Dispute? {
+  found = try stored.read(viewer.reader)
+  if may(viewer.role, :plan) and viewer.acts_for(found.author) { found } else { none }
+}
+
+pub fn dispute(state: State, viewer: Viewer, id: Str) -> Dispute {
+  error.found(read_dispute(viewer, error.found(state.disputes.get(viewer.key(id)))))
+}
+
+// The disputes that the viewer may see, with their ids, oldest first.
+pub fn disputes(state: State, viewer: Viewer) -> List<(Text, Dispute)> {
+  rows = state.disputes.all().under(viewer.party_id()).to_list()
+  rows.filter_map((((_, id), stored)) => (copy id, try read_dispute(viewer, stored)))
 }

@@ -7,7 +7,8 @@ import json { Json }
 import server/store
 import ./names { Name }
 
-pub type TableId = distinct Text
+// A dispute saves the id that a client sent, even if there's no such table, so its size is limited.
+pub type TableId = distinct Text where Str(it).size <= 64
 pub type GuestId = distinct Text
 pub TableId is Json
 pub GuestId is Json

@@ -1,6 +1,7 @@
 // The people and the party that the scenes share.
 import json
 import server/scenarios { Reply, TestClient, anonymous, as_user }
+import ./chart { GuestId, Move, TableId }
 
 pub fn sign_up(name: Str) -> TestClient {
   as_user(name).with_login(anonymous().post("/join", "name={name}&password={name}+password", :form))
@@ -68,3 +69,24 @@ pub fn Family.reply(self, guest: Str, reply: Str) {
 }
 
 pub fn Family.chart(self) -> Reply { @aunt.get(@at("chart")) }
+
+// The body for some moves, each of which is a guest, where they were seen and where they go.
+pub fn moving(moves: [(Str, Str?, Str?)]) -> Text {
+  sent = moves.map(((guest, from, to)) => Move {
+    guest: GuestId(guest),
+    from: from.map(id => TableId(id)),
+    to: to.map(id => TableId(id)),
+  })
+
+  json.object().put("moves", sent).finish()
+}
+
+pub fn Family.move(self, by: TestClient, guest: Str, from: Str?, to: Str?) -> Reply {
+  by.post(@at("moves"), moving([(guest, from, to)]))
+}
+
+pub fn Family.add_guest_at(self, name: Str, at: Str) -> Text {
+  guest = @add_guest(name)
+  expect @move(@aunt, guest, none, at).text_at("outcome") == "applied"
+  guest
+}

@@ -11,6 +11,7 @@ import server/members
 import server/saved_state
 import ./accounts
 import ./helpers
+import ./moves
 import ./parties
 import ./planning
 import ./state { database }
@@ -20,6 +21,7 @@ fn add_routes(edit router: http.Router<Text>) {
   parties.add_routes(edit router)
   helpers.add_routes(edit router)
   planning.add_routes(edit router)
+  moves.add_routes(edit router)
   router.health("/healthz", () => true)
 }
 

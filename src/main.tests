@@ -1,12 +1,13 @@
 // These tests run the real server on a simulated network, disk and clock.
 import json
+import tasks
 import server/access_test { Customer }
 import server/request_search
 import server/scenarios {
   Reply, TestClient, anonymous, as_user, becomes_true, day, kill, move_clock, power_loss, start,
   wait,
 }
-import ./family { Family, field, log_in, sign_up }
+import ./family { Family, field, log_in, moving, sign_up }
 
 fn with_server(scenario: fn()) { scenarios.run(main, scenario) }
 
@@ -15,24 +16,41 @@ const hosts_only: List<Text> = [
   "POST DELETE /parties/:party/invitations",
   "POST PATCH DELETE /parties/:party/tables/*",
   "PUT DELETE /parties/:party/guests/*",
+  "POST /parties/:party/disputes/:id/verdict",
 ]
 
-const family_only: List<Text> = ["GET /parties/:party/chart", "POST PATCH /parties/:party/guests/*"]
+const family_only: List<Text> = [
+  "GET /parties/:party/chart",
+  "POST PATCH /parties/:party/guests/*",
+  "POST /parties/:party/moves",
+  "GET DELETE /parties/:party/disputes/*",
+]
 
 fn set_up_customer(name: Str) -> Customer {
   family = Family(name)
   spare = sign_up("{name}spare")
   spare_path = family.admit(spare, "host")
   second_login = log_in(name)
-  _ = family.add_table("{name} round", 1)
+  (round, long) = (family.add_table("{name} round", 1), family.add_table("{name} long", 3))
+  gran = family.add_guest_at("{name} gran", round)
+  late = family.add_guest_at("{name} late", round)
+  _ = family.host.put(family.at("guests/{gran}/pin"), "")
+  _ = family.move(family.uncle, late, none, long)
   (first, second) = (family.add_guest("{name} first"), family.add_guest("{name} second"))
+  for tie in ["adult", "linked_to"] {
+    _ = family.aunt.post(
+      family.at("guests"),
+      json.object().put("name", "{name} kin").put(tie, gran).finish(),
+    )
+  }
+
   for tie in ["adult", "link"] {
     _ = family.host.put(family.at("guests/{first}/{tie}"), field("guest", second))
     _ = family.host.delete(family.at("guests/{first}/{tie}"))
   }
 
   Customer {
-    people: [family.host, family.aunt, family.uncle, family.caterer],
+    people: [family.host, spare, family.aunt, family.uncle, family.caterer],
     refused: hosts_only.map(route => (family.aunt, route))
       + (hosts_only + family_only).map(route => (family.caterer, route)),
     leavers: [
@@ -54,6 +72,7 @@ test "each route keeps customers apart" with scenarios {
 // This sends thousands of generated requests, and fails if one breaks a rule in state.stet, causes
 // a panic or gets a 500.
 test "no sequence of requests breaks a rule" (seed: request_search.Seed) with scenarios {
+  set_time_limit(5m)
   request_search.run(with_server, seed, set_up_customer)
 }
 
@@ -165,5 +184,95 @@ test "hosts arrange the tables, links and required adults" with scenarios {
     expect host.put("{kid}/pin", "").text_at("error") == "no_table"
     expect host.delete(kid).status() == 204
     expect family.chart().int_at("unseated.size") == 1
+  })
+}
+
+test "of two relatives who move one guest at once, the second is left to a host" with scenarios {
+  with_server(() => {
+    family = Family()
+    tables = [family.add_table("Left", 2), family.add_table("Right", 2)]
+    (relatives, ann) = ([family.aunt, family.uncle], family.add_guest("Ann"))
+    replies = simulate(
+      only: [],
+      () => tasks.map_index(2, i => family.move(relatives[i], ann, none, tables[i])),
+    )
+    expect replies.map(reply => reply.status()).sorted() == [200, 202]
+
+    late = if replies[0].status() == 202 { 0 } else { 1 }
+    expect family.chart().text_at("tables.{1 - late}.guests.0.id") == ann
+    expect relatives[1 - late].get(family.at("disputes")).int_at("disputes.size") == 0
+
+    verdict = family.at("disputes/{replies[late].text_at("dispute")}/verdict")
+    expect relatives[late].post(verdict, field("verdict", "accepted")).status() == 403
+    expect family.host.post(verdict, field("verdict", "accepted")).status() == 204
+    expect family.host.post(verdict, field("verdict", "rejected")).text_at("error") == "settled"
+    expect family.chart().text_at("tables.{late}.guests.0.id") == ann
+  })
+}
+
+test "a move that races a decline never leaves the guest seated" with scenarios {
+  with_server(() => {
+    family = Family()
+    (round, ann) = (family.add_table("Round", 2), family.add_guest("Ann"))
+    simulate(only: [], () => {
+      _ = tasks.all(
+        () => family.move(family.aunt, ann, none, round),
+        () => family.reply(ann, "declined"),
+      )
+    })
+
+    expect family.chart().int_at("tables.0.guests.size") == 0
+  })
+}
+
+test "a dispute can't be accepted for a guest who has since declined or been pinned"
+    with scenarios {
+  with_server(() => {
+    family = Family()
+    (left, right) = (family.add_table("Left", 2), family.add_table("Right", 2))
+    ann = family.add_guest_at("Ann", left)
+    dispute = family.move(family.uncle, ann, none, right).text_at("dispute")
+    expect family.move(family.uncle, ann, none, right).text_at("dispute") == dispute
+    expect family.host.get(family.at("disputes")).text_at("disputes.0.moves.0.now") == left
+
+    (verdict, accept) = (family.at("disputes/{dispute}/verdict"), field("verdict", "accepted"))
+    expect family.host.put(family.at("guests/{ann}/pin"), "").status() == 200
+    expect family.host.post(verdict, accept).text_at("error") == "pinned"
+    expect family.host.delete(family.at("guests/{ann}/pin")).status() == 200
+    family.reply(ann, "declined")
+    expect family.host.post(verdict, accept).text_at("error") == "not_attending"
+
+    expect family.host.post(verdict, field("verdict", "rejected")).status() == 204
+    expect family.uncle.get(family.at("disputes")).text_at("disputes.0.verdict") == "rejected"
+    expect family.aunt.delete(family.at("disputes/{dispute}")).status() == 404
+    expect family.uncle.delete(family.at("disputes/{dispute}")).status() == 204
+  })
+}
+
+test "a move has to name both tables" with scenarios {
+  with_server(() => {
+    family = Family()
+    for body in [`{"moves":[]}`, `{"moves":[{"guest":"a","from":"b"}]}`] {
+      expect family.aunt.post(family.at("moves"), body).status() == 400
+    }
+  })
+}
+
+test "whatever fails, a swap is saved whole or not at all, and a retry doesn't undo it"
+    with scenarios {
+  with_server(() => {
+    family = Family()
+    (left, right) = (family.add_table("Left", 1), family.add_table("Right", 1))
+    (ann, bo) = (family.add_guest_at("Ann", left), family.add_guest_at("Bo", right))
+    body = moving([(ann, left, right), (bo, right, left)])
+    reply = simulate(() => family.aunt.post(family.at("moves"), body))
+
+    sitters = (
+      family.chart().text_at("tables.0.guests.0.id"),
+      family.chart().text_at("tables.1.guests.0.id"),
+    )
+    expect sitters == (bo, ann) or (sitters == (ann, bo) and reply.end is not :status(200))
+    expect family.aunt.post(family.at("moves"), body).status() == 200
+    expect family.chart().text_at("tables.0.guests.0.id") == bo
   })
 }

@@ -83,17 +83,18 @@ fn change_table(
   patch: http.Patch<TableForm>,
 ) -> Response {
   edit_chart(caller, request, party, :manage, (chart, _) => {
-    current = chart.find_table(TableId(id))
+    at = error.found(TableId.of(id))
+    current = chart.find_table(at)
     TableForm { name, seats } =
       patch.applied_to(TableForm { name: current.name, seats: current.seats })
-    chart.set_table(TableId(id), Table { name, seats })
+    chart.set_table(at, Table { name, seats })
     http.json_of(200, SavedTable { id, name, seats })
   })
 }
 
 fn remove_table(caller: Caller, request: Request, party: Str, id: Str) -> Response {
   edit_chart(caller, request, party, :manage, (chart, _) => {
-    chart.remove_table(TableId(id))
+    chart.remove_table(error.found(TableId.of(id)))
     http.empty(204)
   })
 }

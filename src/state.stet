@@ -2,7 +2,7 @@
 import server/private_rows { Private }
 import server/saved_state { Tx }
 import server/store
-import ./chart { Chart }
+import ./chart { Chart, Move }
 import ./names { Name }
 
 pub data Party { name: Name, creator: Text }
@@ -27,6 +27,20 @@ pub HelperIndexes is store.Indexes<(Text, Text), Role> {
 
 pub data Invitation { role: Role, host: Text, expires: Moment }
 
+pub type Verdict = accepted | rejected
+
+// Moves that clashed with an earlier one, and weren't made. It's open until it has a verdict.
+pub data Dispute { author: Text, moves: List<Move>, verdict: Verdict? = none }
+
+// Finds a helper's rows, by party and member.
+pub data DisputeIndexes { author: store.Index<(Text, Text)> }
+
+pub DisputeIndexes is store.Indexes<(Text, Text), Private<Dispute>> {
+  fn add_keys(edit self, key: (Text, Text), stored: Private<Dispute>) {
+    @author.add((key.0, stored.read_for_index(@author).author))
+  }
+}
+
 // Each private row is owned by its party's id, and is read through access.stet.
 pub type State {
   pub parties: store.Table<Text, Private<Party>, store.InMemory, PartyIndexes> = store.Table(),
@@ -35,6 +49,8 @@ pub type State {
   // By party and the hash of the invitation's code.
   pub invitations: store.Table<(Text, Text), Invitation> = store.Table(),
   pub charts: store.Table<Text, Private<Chart>> = store.Table(),
+  pub disputes: store.Table<(Text, Text), Private<Dispute>, store.InMemory, DisputeIndexes> =
+    store.Table(),
 }
 
 pub State is store.Tables
@@ -47,9 +63,10 @@ pub fn State.save_chart(edit self, party: Str, take chart: Chart) {
 
 pub fn State.remove_party(edit self, party: Str) {
   // A new table won't compile until it's listed here.
-  State { parties: _, helpers: _, invitations: _, charts: _ } = self
+  State { parties: _, helpers: _, invitations: _, charts: _, disputes: _ } = self
   @parties.remove(party)
   @charts.remove(party)
+  _ = @disputes.remove_range(:under(party))
   _ = @helpers.remove_range(:under(party))
   _ = @invitations.remove_range(:under(party))
 }
@@ -57,6 +74,9 @@ pub fn State.remove_party(edit self, party: Str) {
 pub fn State.remove_helper(edit self, party: Str, member: Str) {
   @helpers.remove((party, member))
   @remove_invitations(party, invitation => invitation.host == member)
+  for key in @disputes.all_with_key(it => it.author, (party, member)).keys() {
+    @disputes.remove(key)
+  }
 }
 
 pub fn State.remove_invitations(edit self, party: Str, has_ended: fn(Invitation) -> Bool) {
@@ -80,7 +100,7 @@ pub State is saved_state.Stored {
 
   fn rules(before: State, after: State, edit tx: Tx) {
     // A new table won't compile until it's listed here.
-    State { parties, helpers, invitations, charts: _ } = after
+    State { parties, helpers, invitations, charts: _, disputes } = after
 
     is_hosted = helpers.all_changes(
       before.helpers,
@@ -104,6 +124,16 @@ pub State is saved_state.Stored {
       "a party has at most 100 invitations",
       few_invitations,
       message: "This party has too many unused invitations.",
+    )
+
+    few_disputes = disputes.all_changes(
+      before.disputes,
+      ((party, _), _, _) => disputes.count_under(party) <= 1_000,
+    )
+    tx.guard_rule(
+      "a party has at most 1,000 disputes",
+      few_disputes,
+      message: "This party has too many disputes. Delete some old ones.",
     )
 
     few_parties = parties.size() <= before.parties.size()

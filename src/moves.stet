@@ -1,0 +1,120 @@
+// The routes for moves and swaps, and for the disputes that they lead to.
+import error
+import json { Json }
+import server/http { Request, Response, SignedIn }
+import server/private_rows { Private }
+import server/saved_state { Tx }
+import server/verbs { Verbs }
+import ./access { Viewer }
+import ./chart as charts { GuestId, Move, TableId }
+import ./chart_view { GuestView }
+import ./merge { Outcome }
+import ./state { database, Dispute, State, Verdict }
+
+pub fn add_routes(edit router: http.Router<Text>) {
+  router.write("POST /parties/:party/moves", submit)
+  router.read("GET /parties/:party/disputes", list_disputes)
+  router.write("POST /parties/:party/disputes/:id/verdict", settle)
+  router.write("DELETE /parties/:party/disputes/:id", remove_dispute)
+}
+
+// Both tables have to be sent, even if null, so that a forgotten field doesn't unseat anyone.
+data SentMove { guest: GuestId, from: TableId??, to: TableId?? }
+type SentMoves = List<SentMove> where 1 <= it.size <= 50
+data Submission is Json { moves: SentMoves }
+data Receipt is Json { outcome: Outcome, dispute: Text?, guests: List<GuestView> }
+
+fn submit(caller: SignedIn<Text>, request: Request, party: Str, sent: Submission) -> Response {
+  moves = sent.moves.map(move => Move {
+    guest: move.guest,
+    from: error.check_field("from", move.from, "is needed, and is null for no table"),
+    to: error.check_field("to", move.to, "is needed, and is null for no table"),
+  })
+
+  database.write(request, caller, (state, tx) => {
+    viewer = access.writer_for(state, tx, party, :plan)
+    var chart = access.chart(state, viewer)
+    outcome = merge.merge(edit chart, moves)
+    guests = moves.map(move => GuestView(chart, move.guest))
+    if outcome is :disputed {
+      dispute = open_dispute(edit state, edit tx, viewer, moves)
+      return http.json_of(202, Receipt { outcome, dispute, guests })
+    }
+
+    if outcome is :applied { state.save_chart(party, chart) }
+    http.json_of(200, Receipt { outcome, dispute: none, guests })
+  })
+}
+
+// Returns the dispute's id. Sending the same moves again doesn't open a second one.
+fn open_dispute(edit state: State, edit tx: Tx, viewer: Viewer, moves: [Move]) -> Text {
+  dispute = Dispute { author: viewer.id, moves }
+  for (id, earlier) in access.disputes(state, viewer) {
+    if earlier == dispute { return id }
+  }
+
+  id = tx.new_id()
+  state.disputes.insert(viewer.key(id), Private(viewer.party_id(), dispute))
+  id
+}
+
+// `now` is the guest's table today.
+data DisputedMove { guest: GuestId, from: TableId?, to: TableId?, now: TableId? }
+DisputedMove is Json { writes_null = true }
+
+data DisputeView { id: Text, author: Text, moves: List<DisputedMove>, verdict: Verdict? }
+DisputeView is Json { writes_null = true }
+
+data Disputes is Json { disputes: List<DisputeView> }
+
+fn list_disputes(caller: SignedIn<Text>, request: Request, party: Str) -> Disputes {
+  database.read(request, state => {
+    viewer = access.viewer_for(state, caller, party, :plan)
+    chart = access.chart(state, viewer)
+    disputes = access.disputes(state, viewer).map(((id, dispute)) => {
+      moves = dispute.moves.map(move => {
+        now = chart.guests.get(move.guest)?.table
+        DisputedMove { guest: move.guest, from: move.from, to: move.to, now }
+      })
+
+      DisputeView { id, author: dispute.author, moves, verdict: dispute.verdict }
+    })
+
+    Disputes { disputes }
+  })
+}
+
+data Ruling is Json { verdict: Verdict }
+
+// A host can overrule another move, but not a pin or a guest's reply.
+fn settle(
+  caller: SignedIn<Text>,
+  request: Request,
+  party: Str,
+  id: Str,
+  ruling: Ruling,
+) -> Response {
+  database.write(request, caller, (state, tx) => {
+    host = access.writer_for(state, tx, party, :manage)
+    dispute = access.dispute(state, host, id)
+    if dispute.verdict is not none {
+      fail error.conflict("That dispute has been settled.", code: "settled")
+    }
+
+    if ruling.verdict is :accepted {
+      state.save_chart(party, merge.after_moves(access.chart(state, host), dispute.moves))
+    }
+
+    state.disputes.put(host.key(id), Private(party, Dispute { ..dispute, verdict: ruling.verdict }))
+    http.empty(204)
+  })
+}
+
+fn remove_dispute(caller: SignedIn<Text>, request: Request, party: Str, id: Str) -> Response {
+  database.write(request, caller, (state, tx) => {
+    viewer = access.writer_for(state, tx, party, :plan)
+    _ = access.dispute(state, viewer, id)
+    state.disputes.remove(viewer.key(id))
+    http.empty(204)
+  })
+}
