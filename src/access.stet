@@ -6,6 +6,7 @@ import server/private_rows { Private, Reader }
 import server/saved_state { Tx }
 import ./chart as charts { Chart }
 import ./state { Dispute, Party, Role, State }
+import ./wish as wishing { Wish }
 
 pub type Action =
   | see_party  // its name, its helpers and its meal counts
@@ -89,4 +90,24 @@ pub fn dispute(state: State, viewer: Viewer, id: Str) -> Dispute {
 pub fn disputes(state: State, viewer: Viewer) -> List<(Text, Dispute)> {
   rows = state.disputes.all().under(viewer.party_id()).to_list()
   rows.filter_map((((_, id), stored)) => (copy id, try read_dispute(viewer, stored)))
+}
+
+fn read_wish(viewer: Viewer, stored: Private<Wish>) -> Wish? {
+  claim if result is some(shown) {
+    stored.owner == viewer.reader.owner
+      and (viewer.role is :host or (viewer.role is :relative and shown.author == viewer.id))
+  }
+
+  found = try stored.read(viewer.reader)
+  if may(viewer.role, :plan) and viewer.acts_for(found.author) { found } else { none }
+}
+
+pub fn wish(state: State, viewer: Viewer, id: Str) -> Wish {
+  error.found(read_wish(viewer, error.found(state.wishes.get(viewer.key(id)))))
+}
+
+// The wishes that the viewer may see, with their ids, oldest first.
+pub fn wishes(state: State, viewer: Viewer) -> List<(Text, Wish)> {
+  rows = state.wishes.all().under(viewer.party_id()).to_list()
+  rows.filter_map((((_, id), stored)) => (copy id, try read_wish(viewer, stored)))
 }

@@ -90,3 +90,22 @@ pub fn Family.add_guest_at(self, name: Str, at: Str) -> Text {
   expect @move(@aunt, guest, none, at).text_at("outcome") == "applied"
   guest
 }
+
+pub fn Family.wish(
+  self,
+  by: TestClient,
+  first: Str,
+  kind: Str,
+  second: Str,
+  note: Str = "",
+) -> Reply {
+  by.post(
+    @at("wishes"),
+    json.object()
+      .put("kind", kind)
+      .put("first", first)
+      .put("second", second)
+      .put("note", note)
+      .finish(),
+  )
+}

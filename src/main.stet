@@ -15,6 +15,7 @@ import ./moves
 import ./parties
 import ./planning
 import ./state { database }
+import ./wishes
 
 fn add_routes(edit router: http.Router<Text>) {
   accounts.add_routes(edit router)
@@ -22,6 +23,7 @@ fn add_routes(edit router: http.Router<Text>) {
   helpers.add_routes(edit router)
   planning.add_routes(edit router)
   moves.add_routes(edit router)
+  wishes.add_routes(edit router)
   router.health("/healthz", () => true)
 }
 

@@ -5,8 +5,9 @@ import server/access_test { Customer }
 import server/request_search
 import server/scenarios {
   Reply, TestClient, anonymous, as_user, becomes_true, day, kill, move_clock, power_loss, start,
-  wait,
+  stored_rows, wait,
 }
+import server/two_worlds
 import ./family { Family, field, log_in, moving, sign_up }
 
 fn with_server(scenario: fn()) { scenarios.run(main, scenario) }
@@ -23,6 +24,7 @@ const family_only: List<Text> = [
   "GET /parties/:party/chart",
   "POST PATCH /parties/:party/guests/*",
   "POST /parties/:party/moves",
+  "GET POST DELETE /parties/:party/wishes/*",
   "GET DELETE /parties/:party/disputes/*",
 ]
 
@@ -36,6 +38,8 @@ fn set_up_customer(name: Str) -> Customer {
   late = family.add_guest_at("{name} late", round)
   _ = family.host.put(family.at("guests/{gran}/pin"), "")
   _ = family.move(family.uncle, late, none, long)
+  _ = family.move(family.aunt, late, round, round)
+  _ = family.wish(family.aunt, gran, "apart", late, "{name} quarrel")
   (first, second) = (family.add_guest("{name} first"), family.add_guest("{name} second"))
   for tie in ["adult", "linked_to"] {
     _ = family.aunt.post(
@@ -274,5 +278,52 @@ test "whatever fails, a swap is saved whole or not at all, and a retry doesn't u
     expect sitters == (bo, ann) or (sitters == (ann, bo) and reply.end is not :status(200))
     expect family.aunt.post(family.at("moves"), body).status() == 200
     expect family.chart().text_at("tables.0.guests.0.id") == bo
+  })
+}
+
+test "a relative sees their own wishes, and a host settles those that clash" with scenarios {
+  with_server(() => {
+    family = Family()
+    (ann, bo, wishes) = (family.add_guest("Ann"), family.add_guest("Bo"), family.at("wishes"))
+    expect family.wish(family.aunt, ann, "apart", ann).status() == 400
+    expect family.wish(family.aunt, ann, "apart", "nobody").status() == 404
+    apart = family.wish(family.aunt, ann, "apart", bo).text_at("id")
+    together = family.wish(family.uncle, bo, "together", ann).text_at("id")
+
+    expect family.uncle.get(wishes).text_at("wishes.0.id") == together
+    expect not family.uncle.get(wishes).contains(apart)
+    expect family.uncle.delete("{wishes}/{apart}").status() == 404
+    expect family.host.get(wishes).text_at("clashes.0.apart.0") == apart
+    expect family.host.delete("{wishes}/{together}").status() == 204
+    expect family.host.get(wishes).int_at("clashes.size") == 0
+  })
+}
+
+test "a wish goes with its guest, its author or its party" with scenarios {
+  gone = each(0..4)
+  with_server(() => {
+    (family, cousin) = (Family(), sign_up("cousin"))
+    membership = family.admit(cousin, "relative")
+    (ann, bo) = (family.add_guest("Ann"), family.add_guest("Bo"))
+    _ = family.wish(cousin, ann, "apart", bo)
+    expect stored_rows("wishes").size == 1
+
+    paths = [family.at("guests/{ann}"), family.at("guests/{bo}"), membership, family.path]
+    expect family.host.delete(paths[gone]).status() == 204
+    expect stored_rows("wishes").is_empty()
+  })
+}
+
+test "the caterer and strangers can't tell that there's a wish" with scenarios {
+  set_time_limit(5m)
+  two_worlds.run(with_server, worlds => {
+    (family, stranger) = (Family(), sign_up("stranger"))
+    round = family.add_table("Round", 2)
+    (ann, bo) = (family.add_guest_at("Ann", round), family.add_guest_at("Bo", round))
+    _ = worlds.secretly(
+      owner: family.aunt,
+      outsiders: [family.caterer, stranger, anonymous()],
+      () => family.wish(family.aunt, ann, "apart", bo, "They haven't spoken since the wedding."),
+    )
   })
 }

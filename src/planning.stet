@@ -137,8 +137,11 @@ fn change_card(
 }
 
 fn remove_guest(caller: Caller, request: Request, party: Str, id: Str) -> Response {
-  edit_chart(caller, request, party, :manage, (chart, _) => {
-    chart.remove_guest(GuestId(id))
+  database.write(request, caller, (state, tx) => {
+    var edited = access.chart(state, access.writer_for(state, tx, party, :manage))
+    edited.remove_guest(GuestId(id))
+    state.save_chart(party, edited)
+    state.remove_wishes_about(party, id)
     http.empty(204)
   })
 }

@@ -1,5 +1,6 @@
 // Charts written as one line of text, for tests. A guest's or a table's id is its name.
 import ./chart { Card, Chart, Company, GuestId, Move, Rsvp, Table, TableId }
+import ./wish as wishing { Kind, Wish }
 
 // In "A3 mom+dad+kid< bo; B2; - cy", table A has three seats and B has two. Mom, Dad and the kid
 // are linked, and `<` marks a child of the group's first guest. Cy has no table. All are attending.
@@ -69,4 +70,15 @@ pub fn show(shown: Chart) -> Text {
 
 pub fn reply(edit replied: Chart, id: GuestId, rsvp: Rsvp) {
   replied.set_card(id, Card { ..replied.find_guest(id).card, reply: rsvp })
+}
+
+// Reads a wish such as "ann apart bo".
+pub fn wish(text: Str) -> Wish {
+  [first, kind, second] = text.words().list() else panic("a wish has three words")
+  Wish {
+    author: "aunt",
+    kind: Kind.from_name(kind) else panic("no such kind"),
+    first: GuestId(first),
+    second: GuestId(second),
+  }
 }

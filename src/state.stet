@@ -4,6 +4,7 @@ import server/saved_state { Tx }
 import server/store
 import ./chart { Chart, Move }
 import ./names { Name }
+import ./wish { Wish }
 
 pub data Party { name: Name, creator: Text }
 pub data PartyIndexes { creator: store.Index<Text> }
@@ -32,12 +33,24 @@ pub type Verdict = accepted | rejected
 // Moves that clashed with an earlier one, and weren't made. It's open until it has a verdict.
 pub data Dispute { author: Text, moves: List<Move>, verdict: Verdict? = none }
 
-// Finds a helper's rows, by party and member.
+// Finds disputes by party and member.
 pub data DisputeIndexes { author: store.Index<(Text, Text)> }
 
 pub DisputeIndexes is store.Indexes<(Text, Text), Private<Dispute>> {
   fn add_keys(edit self, key: (Text, Text), stored: Private<Dispute>) {
     @author.add((key.0, stored.read_for_index(@author).author))
+  }
+}
+
+// Finds wishes by party and member, and by party and guest.
+pub data WishIndexes { author: store.Index<(Text, Text)>, guest: store.Index<(Text, Text)> }
+
+pub WishIndexes is store.Indexes<(Text, Text), Private<Wish>> {
+  fn add_keys(edit self, key: (Text, Text), stored: Private<Wish>) {
+    Wish { author, first, second, .. } = stored.read_for_index(@author)
+    @author.add((key.0, author))
+    @guest.add((key.0, Text(first)))
+    @guest.add((key.0, Text(second)))
   }
 }
 
@@ -51,6 +64,7 @@ pub type State {
   pub charts: store.Table<Text, Private<Chart>> = store.Table(),
   pub disputes: store.Table<(Text, Text), Private<Dispute>, store.InMemory, DisputeIndexes> =
     store.Table(),
+  pub wishes: store.Table<(Text, Text), Private<Wish>, store.InMemory, WishIndexes> = store.Table(),
 }
 
 pub State is store.Tables
@@ -63,10 +77,11 @@ pub fn State.save_chart(edit self, party: Str, take chart: Chart) {
 
 pub fn State.remove_party(edit self, party: Str) {
   // A new table won't compile until it's listed here.
-  State { parties: _, helpers: _, invitations: _, charts: _, disputes: _ } = self
+  State { parties: _, helpers: _, invitations: _, charts: _, disputes: _, wishes: _ } = self
   @parties.remove(party)
   @charts.remove(party)
   _ = @disputes.remove_range(:under(party))
+  _ = @wishes.remove_range(:under(party))
   _ = @helpers.remove_range(:under(party))
   _ = @invitations.remove_range(:under(party))
 }
@@ -74,9 +89,14 @@ pub fn State.remove_party(edit self, party: Str) {
 pub fn State.remove_helper(edit self, party: Str, member: Str) {
   @helpers.remove((party, member))
   @remove_invitations(party, invitation => invitation.host == member)
+  for key in @wishes.all_with_key(it => it.author, (party, member)).keys() { @wishes.remove(key) }
   for key in @disputes.all_with_key(it => it.author, (party, member)).keys() {
     @disputes.remove(key)
   }
+}
+
+pub fn State.remove_wishes_about(edit self, party: Str, guest: Str) {
+  for key in @wishes.all_with_key(it => it.guest, (party, guest)).keys() { @wishes.remove(key) }
 }
 
 pub fn State.remove_invitations(edit self, party: Str, has_ended: fn(Invitation) -> Bool) {
@@ -100,7 +120,7 @@ pub State is saved_state.Stored {
 
   fn rules(before: State, after: State, edit tx: Tx) {
     // A new table won't compile until it's listed here.
-    State { parties, helpers, invitations, charts: _, disputes } = after
+    State { parties, helpers, invitations, charts: _, disputes, wishes } = after
 
     is_hosted = helpers.all_changes(
       before.helpers,
@@ -134,6 +154,14 @@ pub State is saved_state.Stored {
       "a party has at most 1,000 disputes",
       few_disputes,
       message: "This party has too many disputes. Delete some old ones.",
+    )
+
+    few_wishes =
+      wishes.all_changes(before.wishes, ((party, _), _, _) => wishes.count_under(party) <= 2_000)
+    tx.guard_rule(
+      "a party has at most 2,000 wishes",
+      few_wishes,
+      message: "This party has too many wishes.",
     )
 
     few_parties = parties.size() <= before.parties.size()

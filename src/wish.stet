@@ -1,0 +1,40 @@
+// Wishes about who sits together or apart. They guide repairs, but never block a move.
+import json { Json }
+import ./chart as charts { Chart, GuestId, TableId }
+
+pub type Kind = together | apart
+pub type Note = Text where it.size <= 1_000
+pub data Wish { author: Text, kind: Kind, first: GuestId, second: GuestId, note: Note = "" }
+
+pub table is_met(kind: Kind, share_a_table: Bool) -> Bool {
+  :together | true  => true
+  :apart    | false => true
+  _         | _     => false
+}
+
+// A wish is pending while one of its guests isn't coming or has no table.
+pub type Standing = met | broken | pending
+
+pub fn Wish.standing(self, chart: Chart) -> Standing {
+  (first, second) = (chart.guests[@first], chart.guests[@second])
+  if first.table is none or second.table is none { return :pending }
+  if not chart.can_sit(first) or not chart.can_sit(second) { return :pending }
+  if is_met(@kind, first.table == second.table) { :met } else { :broken }
+}
+
+// The ids of wishes that want the same two groups both together and apart.
+pub data Clash is Json { together: List<Text> = [], apart: List<Text> = [] }
+
+pub fn clashes(chart: Chart, wishes: [(Text, Wish)]) -> List<Clash> {
+  var by_groups = Map<(Int, Int), Clash>()
+  for (id, wish) in wishes {
+    (first, second) = (chart.guests[wish.first].group, chart.guests[wish.second].group)
+    edit clash = by_groups.get_or_insert((min(first, second), max(first, second)), Clash {})
+    match wish.kind {
+      :together => clash.together.push(id)
+      :apart => clash.apart.push(id)
+    }
+  }
+
+  by_groups.values().filter(clash => not clash.together.is_empty() and not clash.apart.is_empty())
+}
