@@ -5,6 +5,7 @@ import server/http
 import server/private_rows { Private, Reader }
 import server/saved_state { Tx }
 import ./chart as charts { Chart }
+import ./meals { MealCounts }
 import ./state { Dispute, Party, Role, State }
 import ./wish as wishing { Wish }
 
@@ -70,6 +71,11 @@ pub fn chart(state: State, viewer: Viewer) -> Chart {
 
   if not may(viewer.role, :plan) { fail error.forbidden(code: "not_allowed") }
   stored_chart(state, viewer)
+}
+
+// The part of the chart that every helper may see.
+pub fn meal_counts(state: State, viewer: Viewer) -> MealCounts {
+  MealCounts(stored_chart(state, viewer))
 }
 
 fn stored_chart(state: State, viewer: Viewer) -> Chart {

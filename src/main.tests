@@ -327,3 +327,21 @@ test "the caterer and strangers can't tell that there's a wish" with scenarios {
     )
   })
 }
+
+test "the caterer gets meal counts by table, with no names" with scenarios {
+  with_server(() => {
+    family = Family()
+    round = family.add_table("Round", 3)
+    family.reply(family.add_guest_at("Absent Cohen", round), "declined")
+    for meal in ["Fish", "fish ", "vegan", "fish"] {
+      guest = family.add_guest_at("Hungry Cohen", round)
+      expect family.aunt.patch(family.at("guests/{guest}"), field("meal", meal)).status() == 200
+    }
+
+    counts = family.caterer.get(family.at("meals"))
+    expect counts.json_at("tables.0.meals") == `{"fish":2,"vegan":1}`
+    expect counts.json_at("unseated") == `{"fish":1}`
+    expect counts.json_at("total") == `{"fish":3,"vegan":1}`
+    expect not counts.contains("Cohen")
+  })
+}

@@ -7,11 +7,13 @@ import server/verbs { Verbs }
 import ./access { Action }
 import ./chart { Card, Chart, Company, GuestId, Rsvp, Seats, Table, TableId }
 import ./chart_view { ChartView, GuestView }
+import ./meals { MealCounts }
 import ./names { Name }
 import ./state { database }
 
 pub fn add_routes(edit router: http.Router<Text>) {
   router.read("GET /parties/:party/chart", show_chart)
+  router.read("GET /parties/:party/meals", show_meals)
   router.write("POST /parties/:party/tables", add_table)
   router.write("PATCH /parties/:party/tables/:id", change_table)
   router.write("DELETE /parties/:party/tables/:id", remove_table)
@@ -31,6 +33,12 @@ type Caller = SignedIn<Text>
 fn show_chart(caller: Caller, request: Request, party: Str) -> ChartView {
   database.read(request, state => {
     ChartView(access.chart(state, access.viewer_for(state, caller, party, :plan)))
+  })
+}
+
+fn show_meals(caller: Caller, request: Request, party: Str) -> MealCounts {
+  database.read(request, state => {
+    access.meal_counts(state, access.viewer_for(state, caller, party, :see_party))
   })
 }
 
