@@ -1,0 +1,93 @@
+import random
+
+fn seated(at: Size, size: Int) -> Group {
+  Group { table: at, size, seated: size, is_pinned: false }
+}
+
+fn waiting(at: Size, size: Int) -> Group { Group { table: at, size, seated: 0, is_pinned: false } }
+
+test "a table that doesn't overflow, or a party with no free seat, has no chains" {
+  expect find([seated(0, 2)], [0, 2], 0).chains.is_empty()
+  expect find([seated(0, 2), waiting(0, 1), seated(1, 1)], [-1, 0], 0).chains.is_empty()
+}
+
+test "a chain passes through full tables" {
+  // Each table has just one free seat, so each group takes the place of the next smaller.
+  groups = [waiting(0, 4), seated(1, 3), seated(2, 2), seated(3, 1)]
+  hops = List.filled_by(4, group => Hop { group, to: group + 1 })
+  pinned = Group { ..seated(0, 1), is_pinned: true }
+  expect find(groups + [pinned], [-4, 1, 1, 1, 1], 0).chains == [Chain { hops, cost: 10 }]
+}
+
+// Tries every arrangement that moves at most four groups, and returns the least overflow of table 0
+// with the fewest guests moved for it. Everyone who moves has to find a seat.
+fn best_by_brute_force(groups: [Group], seats: [Int]) -> (Int, Int) {
+  var outcomes = List<(Int, Int)>()
+  for arrangement in 0..seats.size.pow(groups.size) {
+    var digits = arrangement, moved = 0, hops = 0, is_allowed = true, taken = 0
+    var wanted = [0; 4], has_gained = [false; 4]
+    for group in groups {
+      to = digits % seats.size
+      digits /= seats.size
+      wanted[to] += group.size
+      if to == 0 {
+        taken += if group.table == 0 { group.seated } else { group.size }
+      }
+
+      if to == group.table { continue }
+      moved += group.size
+      hops += 1
+      has_gained[to] = true
+      if group.is_pinned { is_allowed = false }
+    }
+
+    for at in 1..seats.size {
+      if has_gained[at] and wanted[at] > seats[at] { is_allowed = false }
+    }
+
+    if is_allowed and hops <= 4 and taken <= seats[0] {
+      outcomes.push((max(wanted[0] - seats[0], 0), moved))
+    }
+  }
+
+  outcomes.min() else panic("moving nobody is allowed")
+}
+
+test "the first chain is as good as any arrangement within four moves" (seed: u64) {
+  var rng = random.new(seed)
+  for _ in 0..20 { compare_on_random_chart(edit rng) }
+}
+
+fn compare_on_random_chart(edit rng: random.Rng) {
+  var groups: List<Group> = [waiting(0, 1 + rng.below(4))]
+  for _ in 0..5 {
+    size = 1 + rng.below(4)
+    groups.push(Group {
+      table: rng.below(4),
+      size,
+      seated: if rng.below(5) == 0 { size - 1 } else { size },
+      is_pinned: rng.below(6) == 0,
+    })
+  }
+
+  var seats = List.filled_by(4, _ => Int(rng.below(3)))
+  for group in groups { seats[group.table] += group.seated }
+  var room = copy seats
+  for group in groups { room[group.table] -= group.size }
+
+  (least_left, fewest_moved) = best_by_brute_force(groups, seats)
+  found = find(groups, room, 0)
+  expect not found.is_cut_short
+  expect found.chains.is_empty() == (fewest_moved == 0)
+  if found.chains.first() is some(first) { expect first.cost == fewest_moved }
+  for chain in found.chains {
+    var after = copy room
+    for hop in chain.hops {
+      after[groups[hop.group].table] += groups[hop.group].size
+      after[hop.to] -= groups[hop.group].size
+    }
+
+    expect max(-after[0], 0) == least_left
+    expect chain.hops.all(hop => hop.to == 0 or after[hop.to] >= 0)
+  }
+}
