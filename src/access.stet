@@ -4,8 +4,9 @@ import error
 import server/http
 import server/private_rows { Private, Reader }
 import server/saved_state { Tx }
-import ./chart as charts { Chart }
+import ./chart as charts { Chart, TableId }
 import ./meals { MealCounts }
+import ./repair { Suggestions }
 import ./state { Dispute, Party, Role, State }
 import ./wish as wishing { Wish }
 
@@ -116,4 +117,19 @@ pub fn wish(state: State, viewer: Viewer, id: Str) -> Wish {
 pub fn wishes(state: State, viewer: Viewer) -> List<(Text, Wish)> {
   rows = state.wishes.all().under(viewer.party_id()).to_list()
   rows.filter_map((((_, id), stored)) => (copy id, try read_wish(viewer, stored)))
+}
+
+// Repairs weigh everyone's wishes, but name only those that the viewer may see.
+pub fn repairs(state: State, viewer: Viewer, at: TableId) -> Suggestions {
+  rows = state.wishes.all().under(viewer.party_id()).to_list()
+  all_wishes =
+    rows.filter_map((((_, id), stored)) => (copy id, copy (try stored.read(viewer.reader))))
+  var suggestions = repair.suggest(chart(state, viewer), all_wishes, at)
+
+  visible = Set.of(wishes(state, viewer).map(((id, _)) => copy id))
+  for edit suggested in suggestions.repairs {
+    suggested.broken_wishes.retain(id => visible.has(id))
+  }
+
+  suggestions
 }

@@ -24,6 +24,7 @@ const family_only: List<Text> = [
   "GET /parties/:party/chart",
   "POST PATCH /parties/:party/guests/*",
   "POST /parties/:party/moves",
+  "GET /parties/:party/tables/:id/repairs",
   "GET POST DELETE /parties/:party/wishes/*",
   "GET DELETE /parties/:party/disputes/*",
 ]
@@ -343,5 +344,27 @@ test "the caterer gets meal counts by table, with no names" with scenarios {
     expect counts.json_at("unseated") == `{"fish":1}`
     expect counts.json_at("total") == `{"fish":3,"vegan":1}`
     expect not counts.contains("Cohen")
+  })
+}
+
+test "a repair is submitted like any moves, and is checked again then" with scenarios {
+  with_server(() => {
+    family = Family()
+    round = family.add_table("Round", 1)
+    _ = family.add_table("Spare", 1)
+    (ann, bo) = (family.add_guest_at("Ann", round), family.add_guest_at("Bo", round))
+    wish = family.wish(family.aunt, ann, "together", bo).text_at("id")
+    expect family.chart().text_at("unseated.0.needs") == "room"
+
+    repairs = family.at("tables/{round}/repairs")
+    expect family.host.get(repairs).text_at("repairs.0.broken_wishes.0") == wish
+    expect not family.uncle.get(repairs).contains(wish)
+    body = "\{\"moves\":{family.uncle.get(repairs).json_at("repairs.0.moves")}}"
+
+    expect family.host.put(family.at("guests/{bo}/pin"), "").status() == 200
+    expect family.uncle.post(family.at("moves"), body).text_at("error") == "pinned"
+    expect family.host.delete(family.at("guests/{bo}/pin")).status() == 200
+    expect family.uncle.post(family.at("moves"), body).text_at("outcome") == "applied"
+    expect family.chart().int_at("unseated.size") == 0
   })
 }

@@ -1,4 +1,4 @@
-// The routes for moves and swaps, and for the disputes that they lead to.
+// The routes for moves, swaps and repairs, and for the disputes that they lead to.
 import error
 import json { Json }
 import server/http { Request, Response, SignedIn }
@@ -9,10 +9,12 @@ import ./access { Viewer }
 import ./chart as charts { GuestId, Move, TableId }
 import ./chart_view { GuestView }
 import ./merge { Outcome }
+import ./repair { Suggestions }
 import ./state { database, Dispute, State, Verdict }
 
 pub fn add_routes(edit router: http.Router<Text>) {
   router.write("POST /parties/:party/moves", submit)
+  router.read("GET /parties/:party/tables/:id/repairs", suggest_repairs)
   router.read("GET /parties/:party/disputes", list_disputes)
   router.write("POST /parties/:party/disputes/:id/verdict", settle)
   router.write("DELETE /parties/:party/disputes/:id", remove_dispute)
@@ -43,6 +45,13 @@ fn submit(caller: SignedIn<Text>, request: Request, party: Str, sent: Submission
 
     if outcome is :applied { state.save_chart(party, chart) }
     http.json_of(200, Receipt { outcome, dispute: none, guests })
+  })
+}
+
+fn suggest_repairs(caller: SignedIn<Text>, request: Request, party: Str, id: Str) -> Suggestions {
+  database.read(request, state => {
+    viewer = access.viewer_for(state, caller, party, :plan)
+    access.repairs(state, viewer, error.found(TableId.of(id)))
   })
 }
 

@@ -1,0 +1,93 @@
+// Suggests repairs for a table that overflows. chains.stet proposes them, and each is then tried
+// on a copy of the chart, by the same code that makes a relative's moves.
+import json { Json }
+import ./chains { Group, Tie }
+import ./chart as charts { Chart, GuestId, Move, TableId }
+import ./merge
+import ./wish as wishing { Wish }
+
+pub data Repair is Json {
+  moves: List<Move>,
+  disturbed: List<GuestId>,  // every attending guest who would change tables
+  overflow_left: Int,
+  broken_wishes: List<Text>,
+}
+
+pub data Suggestions is Json { overflow: Int, repairs: List<Repair>, search_cut_short: Bool }
+
+pub fn suggest(chart: Chart, wishes: [(Text, Wish)], at: TableId) -> Suggestions {
+  _ = chart.find_table(at)
+  (groups, leaders) = groups_at_tables(chart, wishes)
+  var room: List<Int> = chart.tables.map((_, found) => Int(found.seats))
+  for group in groups { room[group.table] -= group.size }
+
+  found = chains.find(groups, room, table_position(chart, at))
+  repairs = found.chains.map(chain => {
+    moves = chain.hops.map(hop => Move {
+      guest: leaders[hop.group],
+      from: chart.tables.key_at(groups[hop.group].table),
+      to: chart.tables.key_at(hop.to),
+    })
+
+    try_out(chart, wishes, at, moves)
+  })
+
+  Suggestions { overflow: chart.overflow(at), repairs, search_cut_short: found.is_cut_short }
+}
+
+fn table_position(chart: Chart, at: TableId) -> Size {
+  chart.tables.position(at) else panic("the table is on the chart")
+}
+
+// Returns the groups that need seats at some table, and a guest to name each by.
+fn groups_at_tables(chart: Chart, wishes: [(Text, Wish)]) -> (List<Group>, List<GuestId>) {
+  var groups = Map<Int, Group>(), leaders = List<GuestId>()
+  for id, guest in chart.guests {
+    at = guest.table else continue
+    if not chart.can_sit(guest) { continue }
+    if not groups.has(guest.group) {
+      is_pinned = chart.guests.any((_, other) => other.group == guest.group and other.is_pinned)
+      groups[guest.group] = Group {
+        table: table_position(chart, at),
+        size: 0,
+        seated: 0,
+        is_pinned,
+      }
+
+      leaders.push(id)
+    }
+
+    groups[guest.group].size += 1
+    if guest.is_seated { groups[guest.group].seated += 1 }
+  }
+
+  for (_, wish) in wishes {
+    (first, second) = (chart.guests[wish.first].group, chart.guests[wish.second].group)
+    if first == second or wish.standing(chart) is not :met { continue }
+    for (one, other) in [(first, second), (second, first)] {
+      position = groups.position(other) else panic("a met wish's guests need seats")
+      groups[one].ties.push(Tie { other: position, kind: wish.kind })
+    }
+  }
+
+  (groups.values(), leaders)
+}
+
+fn try_out(chart: Chart, wishes: [(Text, Wish)], at: TableId, moves: [Move]) -> Repair {
+  after = merge.after_moves(chart, moves) catch _ { panic("a suggested repair can be made") }
+  if chart.guests.any((id, guest) => guest.is_seated and not after.guests[id].is_seated) {
+    panic("a suggested repair costs nobody their seat")
+  }
+
+  disturbed = chart.guests.filter(
+    (id, guest) => guest.is_attending() and after.guests[id].table != guest.table
+  )
+  broken =
+    wishes.filter(((_, wish)) => wish.standing(chart) is :met and wish.standing(after) is :broken)
+  Repair {
+    moves,
+    disturbed: disturbed.keys(),
+    overflow_left: after.overflow(at),
+    broken_wishes: broken.map(((id, _)) => copy id),
+  }
+}

@@ -1,0 +1,79 @@
+import random
+import ./sketch { moves, reply, sketch, wish }
+
+fn best(chart: Chart, wishes: [Str] = []) -> Repair {
+  suggest(chart, wishes.map(text => (Text(text), wish(text))), "A").repairs[0]
+}
+
+test "one guest moves, and not a family" {
+  expect best(sketch("A3 ann mom+dad+kid<; B3")).moves == moves("ann A B")
+}
+
+test "groups of different sizes swap, when no group fits elsewhere" {
+  repair = best(sketch("A5 mom+dad+kid< x+y+z; B3 ann+bo"))
+  expect repair.moves == moves("x A B, ann B A")
+  expect repair.disturbed.size == 5 and repair.overflow_left == 0
+}
+
+test "a pinned guest stays, though moving them would be easiest" {
+  var chart = sketch("A3 gran mom+dad+kid<; B3")
+  chart.set_pinned("gran", true)
+  expect best(chart).moves == moves("mom A B")
+
+  chart.set_pinned("kid", true)
+  expect suggest(chart, [], "A")
+    == Suggestions { overflow: 1, repairs: [], search_cut_short: false }
+}
+
+test "a repair keeps wishes if it can, and says which it breaks" {
+  chart = sketch("A2 ann bo cy; B2 ex")
+  expect best(chart, ["cy apart ex", "ann together cy"]).moves == moves("bo A B")
+
+  repair = best(chart, ["cy apart ex", "ann together cy", "bo apart ex", "bo together cy"])
+  expect repair.broken_wishes == ["ann together cy"]
+}
+
+test "with too few seats, a repair does what it can" {
+  expect best(sketch("A1 ann bo cy; B1")).overflow_left == 1
+}
+
+fn random_chart(edit rng: random.Rng) -> Chart {
+  sections = ["A", "B", "C", "D"].map(at => {
+    groups = List.filled_by(1 + rng.below(3), group => {
+      var text = "{at}{group}"
+      for member in 0..rng.below(4) { text += "+{at}{group}{member}{"<".repeat(rng.below(2))}" }
+      text
+    })
+
+    "{at}{3 + rng.below(5)} {groups.join(" ")}"
+  })
+
+  var chart = sketch(sections.join(";"))
+  for id in chart.guests.keys() {
+    if rng.below(8) == 0 { chart.set_pinned(id, true) }
+    if rng.below(8) == 0 { reply(edit chart, id, :declined) }
+  }
+
+  chart
+}
+
+test "every repair can be submitted, helps, and harms nobody" (seed: u64) {
+  var rng = random.new(seed)
+  chart = random_chart(edit rng)
+  for at, _ in chart.tables {
+    for repair in suggest(chart, [], at).repairs {
+      var after = copy chart
+      expect merge.merge(edit after, repair.moves) == :applied
+      expect after.overflow(at) < chart.overflow(at)
+      expect chart.tables.all((other, _) => after.overflow(other) <= chart.overflow(other))
+      for id, was in chart.guests {
+        now = after.guests[id]
+        if was.is_pinned { expect now.table == was.table }
+        if was.is_seated { expect now.is_seated }
+        if now.is_seated and now.adult is some(adult) {
+          expect after.guests[adult].is_seated and after.guests[adult].table == now.table
+        }
+      }
+    }
+  }
+}
