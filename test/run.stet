@@ -1,30 +1,114 @@
-// Runs the built server, with real sockets and files.
+// Runs the built server with the largest party that it allows, and prints how long each part takes.
 import exec
 import json { Json }
 import settings
 import unix
 import web
 
-data Login is Json { name: Text, password: Text }
 data Joined is Json { token: Text }
 data Made is Json { id: Text }
+data NewGuest is Json { name: Text, reply: Text = "attending", linked_to: Text? }
+data NewWish is Json { kind: Text = "apart", first: Text, second: Text, note: Text }
+data Move { guest: Text, from: Text?, to: Text }
+Move is Json { writes_null = true }
+data Moves is Json { moves: List<Move> }
+data Suggestions is Json { repairs: List<Moves> }
+data Receipt is Json { outcome: Text }
 
 // Starts the server, and waits until it says that it's ready.
 fn start() -> exec.Child {
   program = settings.program("PROGRAM") else panic("PROGRAM isn't set")
-  options = exec.Start { output: :pipe, error: :inherit, overrides: exec.any_environment() }
+  options = exec.Start { output: :pipe, overrides: exec.any_environment() }
   :started(server) = exec.start(program, options) else panic("the server didn't start")
   if Exec.stream(server, :output)?.next() is none { panic("the server didn't start") }
   server
 }
 
+type Party { api: web.Client, id: Text }
+
+fn Party.add(self, kind: Str, body: Str) -> Text {
+  @api.post_json<Made>("/parties/{@id}/{kind}", body).id
+}
+
+fn Party.read(self, page: Str) -> json.Doc { json.parse(@api.get("/parties/{@id}/{page}").body) }
+
+fn Party.submit(self, moves: [Move], outcome: Str) {
+  receipt = @api.post_json<Receipt>("/parties/{@id}/moves", json.encode(Moves { moves }))
+  if receipt.outcome != outcome { panic("the moves had the wrong outcome") }
+}
+
+fn Party.repairs(self, at: Str) -> List<Moves> {
+  @api.get_json<Suggestions>("/parties/{@id}/tables/{at}/repairs").repairs
+}
+
+fn Party.check_size(self, page: Str, list: Str, size: Int) {
+  if @read(page).at(list).items().count() != size { panic("a list has the wrong size") }
+}
+
+fn lap(edit since: MonotonicTime, what: Str) {
+  Console.print("{what}: {Clock.monotonic() - since}")
+  since = Clock.monotonic()
+}
+
 fn main() {
   url = settings.url("URL") else panic("URL isn't set")
   var api = web.Client { site: web.site(url) }, server = start()
-  login = Login { name: "ann", password: "a long password" }
-  token = api.post_json<Joined>("/join", json.encode(login)).token
+  token = api.post_json<Joined>("/join", `{"name":"ann","password":"a long password"}`).token
   api.auth = web.bearer_from_secret(copy token, url)
-  _ = api.post_json<Made>("/parties", `{"name":"The largest party"}`)
+  party = Party { id: api.post_json<Made>("/parties", `{"name":"The largest party"}`).id, api }
+
+  var since = Clock.monotonic(), tables = List<Text>(), couples = List<Text>()
+  for _ in 0..200 {
+    tables.push(party.add("tables", `{"name":"Round","seats":5}`))
+  }
+
+  name = "n".repeat(200)
+  for _ in 0..500 {
+    first = party.add("guests", json.encode(NewGuest { name, linked_to: none }))
+    _ = party.add("guests", json.encode(NewGuest { name, linked_to: first }))
+    couples.push(first)
+  }
+
+  lap(edit since, "200 tables and 1,000 guests")
+  for i in 0..2_000 {
+    wish = NewWish {
+      first: couples[i % 500],
+      second: couples[(i + 1 + i / 500) % 500],
+      note: "n".repeat(1_000),
+    }
+
+    _ = party.add("wishes", json.encode(wish))
+  }
+
+  lap(edit since, "2,000 wishes")
+  seating = List.filled_by(500, i => Move { guest: couples[i], from: none, to: tables[i % 200] })
+  for batch in seating.chunks(50) { party.submit(batch, "applied") }
+  lap(edit since, "10 batches of 50 moves")
+
+  for i in 0..1_000 {
+    stale = couples[i / 200..][..50].map(guest => Move { guest, from: none, to: tables[i % 200] })
+    party.submit(stale, "disputed")
+  }
+
+  lap(edit since, "1,000 disputes")
+
+  // Every table has one free seat, which no couple can use, so this is the search's worst case.
+  if not party.repairs(tables[0]).is_empty() { panic("an impossible repair was suggested") }
+  lap(edit since, "a search that finds nothing")
+
+  party.submit([Move { guest: couples[199], from: tables[199], to: tables[1] }], "applied")
+  party.submit(party.repairs(tables[0])[0].moves, "applied")
+  lap(edit since, "a repair")
+
+  _ = exec.stop(server, :kill, 0s)
+  server = start()
+  lap(edit since, "a restart")
+
+  party.check_size("chart", "unseated", 200)
+  party.check_size("wishes", "wishes", 2_000)
+  party.check_size("disputes", "disputes", 1_000)
+  if party.read("meals").at("total").at("standard").int() != 1_000 { panic("a meal is missing") }
+  lap(edit since, "reading everything")
 
   // On Windows, :term is a kill.
   stopped = exec.stop(server, :term, 10s)
