@@ -83,7 +83,8 @@ fn Search.overflow(self, at: Size) -> Int { max(-@room[at], 0) }
 
 fn Search.guests_moved(self) -> Int { @hops.sum(hop => @groups[hop.group].size) }
 
-fn Search.extend(edit self, hops_left: Int) {
+// allow(may-not-terminate): each call has one hop fewer left, and there are at most `max_hops`.
+fn Search.extend(edit self, hops_left: Size) {
   crowded = @hops.first_where(hop => hop.to != @source and @room[hop.to] < 0)?.to
   if crowded is none { @consider() }
   from = crowded else @source

@@ -38,11 +38,42 @@ pub fn Guest.is_attending(self) -> Bool { @card.reply is :attending }
 
 pub fn Guest.sits_at(self, at: TableId) -> Bool { @is_seated and @table == at }
 
+fn seats_taken(guests: Map<GuestId, Guest>, at: TableId) -> Int {
+  guests.count((_, guest) => guest.sits_at(at))
+}
+
 pub type Chart {
   pub readonly tables: Map<TableId, Table> = Map(),
   pub readonly guests: Map<GuestId, Guest> = Map(),
   next_group: Int = 0,
 }
+  // Only attending guests have seats, and only at tables that exist.
+  claim every _, guest in @guests {
+    if guest.is_seated { guest.card.reply is :attending and guest.table is not none }
+  }
+  claim every _, guest in @guests {
+    if guest.table is some(at) { @tables.has(at) }
+  }
+  // No table seats more guests than it has seats.
+  // allow(slow-guard): a chart has at most `max_tables`, and is only read from our own store.
+  claim every at, found in @tables { seats_taken(@guests, at) <= found.seats }
+  // A group is never split between tables.
+  // allow(slow-guard): a chart has at most `max_guests`, and is only read from our own store.
+  claim every _, one in @guests {
+    every _, other in @guests {
+      if one.group == other.group { one.table == other.table }
+    }
+  }
+  claim every _, guest in @guests { guest.group < @next_group }
+  // A child is in their adult's group, and never sits without them.
+  claim every _, child in @guests {
+    if child.adult is some(id) {
+      @guests.get(id) is some(adult)
+        and adult.adult is none
+        and adult.group == child.group
+        and (adult.is_seated or not child.is_seated)
+    }
+  }
 
 pub Chart is store.Row
 pub Chart is Equal
@@ -64,9 +95,7 @@ pub fn Chart.can_sit(self, guest: Guest) -> Bool {
   @guests.get(adult) is some(found) and found.is_attending()
 }
 
-pub fn Chart.free_seats(self, at: TableId) -> Int {
-  @tables[at].seats - @guests.count((_, guest) => guest.sits_at(at))
-}
+pub fn Chart.free_seats(self, at: TableId) -> Int { @tables[at].seats - seats_taken(@guests, at) }
 
 // How many more seats the table would need, to seat everyone who's waiting for it.
 pub fn Chart.overflow(self, at: TableId) -> Int {
@@ -87,7 +116,7 @@ pub fn Chart.add_table(edit self, id: TableId, take new: Table) {
 pub fn Chart.set_table(edit self, id: TableId, take new: Table) {
   _ = @find_table(id)
   sitters = @guests.filter((_, guest) => guest.sits_at(id))
-  if sitters.size > new.seats {
+  if seats_taken(@guests, id) > new.seats {
     for _, edit guest in @guests {
       if guest.table == id { guest.is_seated = false }
     }
@@ -186,6 +215,9 @@ pub fn Chart.set_pinned(edit self, id: GuestId, is_pinned: Bool) {
 
 // Joins two guests' groups, at the other's table, or at this guest's if the other has none.
 pub fn Chart.link(edit self, id: GuestId, other: GuestId) {
+  claim if succeeds { @guests.get(id)?.group == @guests.get(other)?.group }
+  claim every guest: GuestId { @guests.get(guest)?.adult == (old @guests).get(guest)?.adult }
+
   (joining, joined) = (@find_guest(id).group, @find_guest(other).group)
   at = @guests[other].table else @guests[id].table
   @place_group(joining, at)
@@ -254,6 +286,21 @@ fn pinned() -> error.Error {
 }
 
 fn Chart.place_group(edit self, group: Int, to: TableId?) {
+  proved require if to is some(at) { @tables.has(at) }
+  claim identical(@tables, old @tables)
+  claim every id: GuestId { @guests.has(id) == (old @guests).has(id) }
+  claim every id, was in old @guests {
+    @guests.get(id)
+      == if succeeds and was.group == group and was.table != to {
+        Guest { ..was, table: to, is_seated: false }
+      } else {
+        was
+      }
+  }
+
+  claim fails
+    == any _, was in old @guests { was.group == group and was.is_pinned and was.table != to }
+
   if @guests.any((_, guest) => guest.group == group and guest.is_pinned and guest.table != to) {
     fail pinned()
   }
@@ -266,19 +313,56 @@ fn Chart.place_group(edit self, group: Int, to: TableId?) {
   }
 }
 
+// The charts differ only in that some guests have sat down.
+spec fn only_seats(before: Chart, after: Chart) -> Bool {
+  identical(after.tables, before.tables)
+    and every id: GuestId { after.guests.has(id) == before.guests.has(id) }
+    and every id, was in before.guests {
+      after.guests.get(id) == was or after.guests.get(id) == Guest { ..was, is_seated: true }
+    }
+}
+
 // Seats all of the group's waiting guests if they fit, and otherwise none of them.
 fn Chart.seat_group_of(edit self, id: GuestId) {
+  claim only_seats(old self, self)
+
   group = @guests[id].group
   at = @guests[id].table else return
   waiting = @guests
     .filter((_, guest) => guest.group == group and not guest.is_seated and @can_sit(guest))
     .keys()
   if waiting.size > @free_seats(at) { return }
-  for member in waiting { @guests[member].is_seated = true }
+
+  // A waiting child's adult either has a seat already, or is about to get one too.
+  prove every other, guest in @guests {
+    waiting.has(other) == (guest.group == group and not guest.is_seated and @can_sit(guest))
+  }
+
+  prove every other, guest in @guests {
+    if waiting.has(other) and guest.adult is some(adult) {
+      @guests[adult].is_seated or waiting.has(adult)
+    }
+  }
+
+  for done, member in waiting {
+    invariant every other: GuestId { @guests.has(other) == (old @guests).has(other) }
+    invariant every other, was in old @guests {
+      @guests.get(other) == Guest { ..was, is_seated: was.is_seated or waiting[..done].has(other) }
+    }
+
+    invariant every other: TableId {
+      seats_taken(@guests, other)
+        <= seats_taken(old @guests, other) + if other == at { done } else { 0 }
+    }
+
+    @guests[member].is_seated = true
+  }
 }
 
 // Gives out free seats, in the order of the guest list.
 fn Chart.seat_waiting(edit self) {
+  claim only_seats(old self, self)
+
   for id in @guests.keys() {
     if @guests[id].is_attending() and not @guests[id].is_seated { @seat_group_of(id) }
   }
