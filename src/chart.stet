@@ -268,9 +268,24 @@ pub fn Chart.clear_adult(edit self, child: GuestId) {
 pub data Move { guest: GuestId, from: TableId?, to: TableId? }
 pub Move is Json { writes_null = true }
 
+// Moves change no reply or link, and leave pinned guests and other groups where they were.
+pub spec fn moves_only_movers(before: Chart, after: Chart, moves: [Move]) -> Bool {
+  every id: GuestId { after.guests.has(id) == before.guests.has(id) }
+    and every id, was in before.guests {
+      after.guests.get(id) is some(now)
+        and now == Guest { ..was, table: now.table, is_seated: now.is_seated }
+        and if was.is_pinned
+            or every move in moves { before.guests.get(move.guest)?.group != was.group } {
+              now.table == was.table and (now.is_seated or not was.is_seated)
+            }
+    }
+}
+
 // Makes the moves from wherever their guests are now. If this fails, discard the chart, since some
 // may have been made.
 pub fn Chart.make_moves(edit self, moves: [Move]) {
+  claim moves_only_movers(old self, self, moves)
+
   for move in moves {
     if move.to is some(to) { _ = @find_table(to) }
     @place_group(@find_guest(move.guest).group, move.to)

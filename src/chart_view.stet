@@ -33,7 +33,23 @@ pub data ChartView is Json {
   not_attending: List<GuestView>,
 }
 
+spec fn times_listed(list: [GuestView], id: GuestId) -> Int { list.count(shown => shown.id == id) }
+
 pub fn ChartView.new(chart: Chart) -> ChartView {
+  // Every attending guest is listed once: at their own table if they have a seat, or as unseated.
+  claim every id, guest in chart.guests {
+    times_listed(result.unseated, id)
+      == if guest.card.reply is :attending and not guest.is_seated { 1 } else { 0 }
+  }
+
+  claim result.tables.map(shown => shown.id) == chart.tables.keys()
+  claim every shown in result.tables {
+    every id, guest in chart.guests {
+      times_listed(shown.guests, id)
+        == if guest.is_seated and guest.table == shown.id { 1 } else { 0 }
+    }
+  }
+
   ChartView {
     tables: chart.tables.keys().map(at => table_view(chart, at)),
     unseated: guests_where(chart, guest => guest.is_attending() and not guest.is_seated),
@@ -42,6 +58,11 @@ pub fn ChartView.new(chart: Chart) -> ChartView {
 }
 
 fn table_view(chart: Chart, at: TableId) -> TableView {
+  claim result.id == at
+  claim every id, guest in chart.guests {
+    times_listed(result.guests, id) == if guest.is_seated and guest.table == at { 1 } else { 0 }
+  }
+
   TableView {
     id: at,
     name: chart.tables[at].name,

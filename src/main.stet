@@ -8,7 +8,9 @@ import server/auth
 import server/config
 import server/http
 import server/members
+import server/private_rows
 import server/saved_state
+import ./access
 import ./accounts
 import ./helpers
 import ./moves
@@ -16,6 +18,9 @@ import ./parties
 import ./planning
 import ./state { database }
 import ./wishes
+
+// A party's private rows can only be read for one of its helpers, through access.stet.
+claim never uses private_rows.read_as except [access.viewer_for, access.writer_for]
 
 fn add_routes(edit router: http.Router<Text>) {
   accounts.add_routes(edit router)

@@ -11,6 +11,26 @@ pub type Outcome =
   | disputed      // Someone has moved one of the guests since, so a host has to decide.
 
 pub fn merge(edit chart: Chart, moves: [Move]) -> Outcome {
+  claim charts.moves_only_movers(old chart, chart, moves)
+
+  // The chart changes only if each guest was where the sender saw them, and then every move is
+  // made.
+  claim if succeeds and result is :applied {
+    every move in moves {
+      (old chart).guests.get(move.guest) is some(was)
+        and was.table == move.from
+        and chart.guests.get(move.guest) is some(now)
+        and now.table == move.to
+    }
+  } else {
+    identical(chart, old chart)
+  }
+
+  // Nobody who has declined is given a seat.
+  claim every id, was in (old chart).guests {
+    if was.card.reply is :declined { chart.guests.get(id) is some(now) and not now.is_seated }
+  }
+
   // Try them first, since moves that can't be made are refused and not disputed.
   moved = after_moves(chart, moves)
   if moves.all(move => chart.guests[move.guest].table == move.to) { return :already_done }
@@ -21,6 +41,13 @@ pub fn merge(edit chart: Chart, moves: [Move]) -> Outcome {
 
 // Returns the chart with the moves made, wherever their guests are now.
 pub fn after_moves(chart: Chart, moves: [Move]) -> Chart {
+  claim if succeeds { charts.moves_only_movers(chart, result, moves) }
+  claim if succeeds {
+    every move in moves {
+      result.guests.get(move.guest) is some(now) and now.table == move.to
+    }
+  }
+
   for move in moves {
     if not chart.find_guest(move.guest).is_attending() {
       fail error.conflict("One of those guests isn't attending.", code: "not_attending")
