@@ -141,7 +141,7 @@ pub fn Chart.remove_table(edit self, id: TableId) {
     }
   }
 
-  @tables.swap_remove(id)
+  @tables.retain((other, _) => other != id)
 }
 
 // Whose group a new guest joins.
@@ -201,7 +201,7 @@ fn Chart.check_childless(self, id: GuestId) {
 pub fn Chart.remove_guest(edit self, id: GuestId) {
   _ = @find_guest(id)
   @check_childless(id)
-  @guests.swap_remove(id)
+  @guests.retain((other, _) => other != id)
   @seat_waiting()
 }
 
@@ -337,21 +337,21 @@ spec fn only_seats(before: Chart, after: Chart) -> Bool {
     }
 }
 
+fn Chart.waits_in(self, group: Int, guest: Guest) -> Bool {
+  guest.group == group and not guest.is_seated and @can_sit(guest)
+}
+
 // Seats all of the group's waiting guests if they fit, and otherwise none of them.
 fn Chart.seat_group_of(edit self, id: GuestId) {
   claim only_seats(old self, self)
 
   group = @guests[id].group
   at = @guests[id].table else return
-  waiting = @guests
-    .filter((_, guest) => guest.group == group and not guest.is_seated and @can_sit(guest))
-    .keys()
-  if waiting.size > @free_seats(at) { return }
+  if @guests.count((_, guest) => @waits_in(group, guest)) > @free_seats(at) { return }
+  waiting = @guests.filter((_, guest) => @waits_in(group, guest)).keys()
 
   // A waiting child's adult either has a seat already, or is about to get one too.
-  prove every other, guest in @guests {
-    waiting.has(other) == (guest.group == group and not guest.is_seated and @can_sit(guest))
-  }
+  prove every other, guest in @guests { waiting.has(other) == @waits_in(group, guest) }
 
   prove every other, guest in @guests {
     if waiting.has(other) and guest.adult is some(adult) {

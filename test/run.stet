@@ -7,7 +7,14 @@ import web
 
 data Joined is Json { token: Text }
 data Made is Json { id: Text }
-data NewGuest is Json { name: Text, reply: Text = "attending", linked_to: Text? }
+
+data NewGuest is Json {
+  name: Text,
+  reply: Text = "attending",
+  linked_to: Text? = none,
+  adult: Text? = none,
+}
+
 data NewWish is Json { kind: Text = "apart", first: Text, second: Text, note: Text }
 data Move { guest: Text, from: Text?, to: Text }
 Move is Json { writes_null = true }
@@ -50,12 +57,30 @@ fn lap(edit since: MonotonicTime, what: Str) {
   since = Clock.monotonic()
 }
 
+// Giving out seats is slowest when one huge family is waiting for a table that's too small.
+fn crowd_one_table(party: Party) {
+  long = party.add("tables", `{"name":"Long","seats":1000}`)
+  name = "n".repeat(200)
+  adult = party.add("guests", json.encode(NewGuest { name }))
+  for _ in 1..1_000 {
+    _ = party.add("guests", json.encode(NewGuest { name, adult }))
+  }
+
+  party.submit([Move { guest: adult, from: none, to: long }], "applied")
+
+  var since = Clock.monotonic()
+  shrink = web.Request { method: "PATCH", body: :bytes("application/json", `{"seats":999}`) }
+  _ = party.api.request("/parties/{party.id}/tables/{long}", shrink)
+  party.check_size("chart", "unseated", 1_000)
+  lap(edit since, "unseating a family of 1,000")
+}
+
 fn main() {
   url = settings.url("URL") else panic("URL isn't set")
   var api = web.Client { site: web.site(url) }, server = start()
   token = api.post_json<Joined>("/join", `{"name":"ann","password":"a long password"}`).token
   api.auth = web.bearer_from_secret(copy token, url)
-  party = Party { id: api.post_json<Made>("/parties", `{"name":"The largest party"}`).id, api }
+  var party = Party { id: api.post_json<Made>("/parties", `{"name":"The largest party"}`).id, api }
 
   var since = Clock.monotonic(), tables = List<Text>(), couples = List<Text>()
   for _ in 0..200 {
@@ -64,7 +89,7 @@ fn main() {
 
   name = "n".repeat(200)
   for _ in 0..500 {
-    first = party.add("guests", json.encode(NewGuest { name, linked_to: none }))
+    first = party.add("guests", json.encode(NewGuest { name }))
     _ = party.add("guests", json.encode(NewGuest { name, linked_to: first }))
     couples.push(first)
   }
@@ -109,6 +134,9 @@ fn main() {
   party.check_size("disputes", "disputes", 1_000)
   if party.read("meals").at("total").at("standard").int() != 1_000 { panic("a meal is missing") }
   lap(edit since, "reading everything")
+
+  party.id = party.api.post_json<Made>("/parties", `{"name":"One family"}`).id
+  crowd_one_table(party)
 
   // On Windows, :term is a kill.
   stopped = exec.stop(server, :term, 10s)
