@@ -37,6 +37,8 @@ fn set_up_customer(name: Str) -> Customer {
   (round, long) = (family.add_table("{name} round", 1), family.add_table("{name} long", 3))
   gran = family.add_guest_at("{name} gran", round)
   late = family.add_guest_at("{name} late", round)
+  _ = family.host.put(family.at("guests/{late}/pin"), "")
+  _ = family.host.delete(family.at("guests/{late}/pin"))
   _ = family.host.put(family.at("guests/{gran}/pin"), "")
   _ = family.move(family.uncle, late, none, long)
   _ = family.move(family.aunt, late, round, round)
