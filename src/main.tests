@@ -370,3 +370,14 @@ test "a repair is submitted like any moves, and is checked again then" with scen
     expect family.chart().int_at("unseated.size") == 0
   })
 }
+
+// The access test can't repeat a pin, since its other requests take the guest's table away.
+test "another party's host can't pin a guest" with scenarios {
+  with_server(() => {
+    (family, others) = (Family(), Family("katz"))
+    pin = "guests/{family.add_guest_at("Ann", family.add_table("Round", 1))}/pin"
+    expect others.host.put(family.at(pin), "").status() == 404
+    expect others.host.put(others.at(pin), "").status() == 404
+    expect family.chart().json_at("tables.0.guests.0.pinned") == "false"
+  })
+}
