@@ -13,3 +13,19 @@
 5. No table seats more guests than it has seats.
 6. Nobody's move is overwritten by a relative who hadn't seen it, unless a host says so.
 7. The caterer never sees a wish, and nobody outside the party sees anything of it.
+
+## Other rules
+- Guests who have just been moved get first call on free seats. Other waiting groups follow in the order of the guest list, and a group's waiting members sit down together or not at all.
+- A guest who declines keeps their links, their pin and their place with their group. If they accept again they go back to that table, and wait if it's full.
+- A pin needs a table, holds the guest's whole group there, and lasts until a host removes it. A table with a pinned guest can't be deleted.
+- A pin doesn't promise a seat. When a table shrinks below its sitters, groups sit down again while they fit, pinned ones first. A deleted table's guests become unseated.
+- Linking a guest, or giving a child an adult, joins their two groups at the other guest's table, or at the first one's if the other has none. Unlinking an adult takes their children along.
+- A child has one required adult, who can't be a child too, and can't be deleted while they have that job.
+- Replies, meals and names aren't disputed: the latest edit of each field wins.
+- A merge compares only tables. If a guest was moved away and back again, an older move of them still applies.
+- A host's verdict overrules another move, but not a pin or a reply. A settled dispute stays listed until it's deleted.
+- Wishes never block a move. They're deleted with either of their guests.
+- Meals are free text, `standard` by default, and are counted without regard to case or surrounding spaces. The caterer sees that text. Unseated guests' meals are listed apart, and are in the total.
+- An invitation works once, for 14 days, and only while whoever made it is a host.
+- A helper who leaves takes their wishes and disputes along. The last host can't leave or step down, and if they close their account, the party is deleted.
+- A member can have started 20 parties. A party can have 1,000 guests, 200 tables, 2,000 wishes, 1,000 disputes, 100 helpers and 100 unused invitations. A request has up to 50 moves, a name 200 bytes and a note 1,000.
