@@ -37,6 +37,12 @@ test "with too few seats, a repair does what it can" {
   expect best(sketch("A1 ann bo cy; B1")).overflow_left == 1
 }
 
+test "a child whose adult has declined counts among the guests disturbed" {
+  var chart = sketch("A1 bo mom+dad+kid<; B1")
+  reply(edit chart, "mom", :declined)
+  expect best(chart).moves == moves("bo A B")
+}
+
 fn random_chart(edit rng: random.Rng) -> Chart {
   sections = ["A", "B", "C", "D"].map(at => {
     groups = List.filled_by(1 + rng.below(3), group => {
