@@ -83,3 +83,73 @@ test "every repair can be submitted, helps, and harms nobody" (seed: u64) {
     }
   }
 }
+
+// The overflow that some moves leave at A, and their cost. It's none if they aren't a fair repair.
+fn score(chart: Chart, tried: [Move]) -> (Int, Int)? {
+  after = merge.after_moves(chart, tried) catch _ { return none }
+  if tried.any(move => move.to is some(to) and to != "A" and after.overflow(to) > 0) { return none }
+
+  var disturbed = 0
+  for id, was in chart.guests {
+    now = after.guests[id]
+    has_moved = now.table != was.table
+    if (was.is_seated or (has_moved and chart.can_sit(was))) and not now.is_seated { return none }
+    if has_moved and was.is_attending() { disturbed += 1 }
+  }
+
+  (after.overflow("A"), disturbed)
+}
+
+// Every set of up to four moves that each take a different group to another table.
+fn sets_of_moves(chart: Chart) -> List<List<Move>> {
+  var sets: List<List<Move>> = [[]], groups = Set<Int>()
+  for id, guest in chart.guests {
+    if not guest.is_attending() or groups.has(guest.group) { continue }
+    groups.add(guest.group)
+    for earlier in sets.filter(set => set.size < 4) {
+      for to, _ in chart.tables {
+        if guest.table != to {
+          sets.push(earlier + [Move { guest: id, from: guest.table, to }])
+        }
+      }
+    }
+  }
+
+  sets
+}
+
+// A chart that's small enough for every set of moves to be made on it. Table A usually overflows.
+fn small_chart(edit rng: random.Rng) -> Chart {
+  sections = [("A", 3, 1), ("B", 1, 3), ("C", 1, 2)].map(((at, count, fewest_seats)) => {
+    groups = List.filled_by(count, group => {
+      var text = "{at}{group}"
+      for member in 0..rng.below(3) { text += "+{at}{group}{member}{"<".repeat(rng.below(2))}" }
+      text
+    })
+
+    "{at}{fewest_seats + rng.below(4)} {groups.join(" ")}"
+  })
+
+  var chart = sketch(sections.join(";"))
+  for id in chart.guests.keys() {
+    if rng.below(12) == 0 { chart.set_pinned(id, true) }
+    if rng.below(5) == 0 { reply(edit chart, id, :declined) }
+  }
+
+  chart
+}
+
+test "no set of up to four moves beats the first repair" (seed: u64) {
+  var rng = random.new(seed)
+  for _ in 0..5 {
+    chart = small_chart(edit rng)
+    Suggestions { repairs, search_cut_short, .. } = suggest(chart, [], "A")
+    expect not search_cut_short
+
+    first = repairs.first()?.moves else []
+    expect score(chart, first) == sets_of_moves(chart).filter_map(set => score(chart, set)).min()
+    for repair in repairs {
+      expect score(chart, repair.moves) == (repair.overflow_left, repair.disturbed.size)
+    }
+  }
+}
