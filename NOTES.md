@@ -24,6 +24,7 @@
 - Replies, meals and names aren't disputed: the latest edit of each field wins.
 - A merge compares only tables. If a guest was moved away and back again, an older move of them still applies.
 - A host's verdict overrules another move, but not a pin or a reply. A settled dispute stays listed until it's deleted.
+- A child whose adult isn't attending changes tables with their group, and counts as disturbed, though a repair can't seat them.
 - Wishes never block a move. They're deleted with either of their guests.
 - Meals are free text, `standard` by default, and are counted without regard to case or surrounding spaces. The caterer sees that text. Unseated guests' meals are listed apart, and are in the total.
 - An invitation works once, for 14 days, and only while whoever made it is a host.

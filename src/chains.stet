@@ -18,8 +18,16 @@ const steps_per_length = 3_000_000
 // A wish that's met now, between one group and another.
 pub data Tie { other: Size, kind: Kind }
 
-// `size` counts the guests who need a seat, and `seated` those who have one.
-pub data Group { table: Size, size: Int, seated: Int, is_pinned: Bool, ties: List<Tie> = [] }
+pub data Group {
+  table: Size,
+  size: Int,               // the guests who need a seat
+  seated: Int,             // those of them who have one
+  without_adult: Int = 0,  // attending children who can't sit, but would change tables too
+  is_pinned: Bool,
+  ties: List<Tie> = [],
+}
+
+fn Group.attending(self) -> Int { @size + @without_adult }
 
 pub data Hop { group: Size, to: Size }
 pub data Chain { hops: List<Hop>, cost: Int }
@@ -81,7 +89,7 @@ pub fn find(groups: [Group], room: [Int], source: Size) -> Found {
 
 fn Search.overflow(self, at: Size) -> Int { max(-@room[at], 0) }
 
-fn Search.guests_moved(self) -> Int { @hops.sum(hop => @groups[hop.group].size) }
+fn Search.guests_moved(self) -> Int { @hops.sum(hop => @groups[hop.group].attending()) }
 
 // allow(may-not-terminate): each call has one hop fewer left, and there are at most `max_hops`.
 fn Search.extend(edit self, hops_left: Size) {
@@ -117,13 +125,13 @@ fn Search.shift(edit self, group: Size, to: Size) {
 // The groups that could leave a table. Of those that are alike and have no ties, one is enough.
 fn Search.candidates(edit self, from: Size) -> List<Size> {
   @steps_left -= @movable[from].size
-  var found = List<Size>(), shapes = List<(Int, Int)>()
+  var found = List<Size>(), shapes = List<(Int, Int, Int)>()
   for index in @movable[from] {
     if @tables[index] != from { continue }
-    Group { size, seated, ties, .. } = @groups[index]
+    Group { size, seated, without_adult, ties, .. } = @groups[index]
     if ties.is_empty() {
-      if shapes.has((size, seated)) { continue }
-      shapes.push((size, seated))
+      if shapes.has((size, seated, without_adult)) { continue }
+      shapes.push((size, seated, without_adult))
     }
 
     found.push(index)

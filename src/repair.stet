@@ -46,12 +46,15 @@ fn groups_at_tables(chart: Chart, wishes: [(Text, Wish)]) -> (List<Group>, List<
     at = guest.table else continue
     if not chart.can_sit(guest) { continue }
     if not groups.has(guest.group) {
-      is_pinned = chart.guests.any((_, other) => other.group == guest.group and other.is_pinned)
+      members = chart.guests.filter((_, other) => other.group == guest.group)
       groups[guest.group] = Group {
         table: table_position(chart, at),
         size: 0,
         seated: 0,
-        is_pinned,
+        without_adult: members.count(
+          (_, other) => other.is_attending() and not chart.can_sit(other)
+        ),
+        is_pinned: members.any((_, other) => other.is_pinned),
       }
 
       leaders.push(id)
