@@ -371,6 +371,26 @@ test "a repair is submitted like any moves, and is checked again then" with scen
   })
 }
 
+test "a repair keeps a wish for a relative who can't see it" with scenarios {
+  with_server(() => {
+    family = Family()
+    (a, b, c) = (family.add_table("A", 2), family.add_table("B", 3), family.add_table("C", 1))
+    gran = family.add_guest_at("Gran", a)
+    expect family.host.put(family.at("guests/{gran}/pin"), "").status() == 200
+    (ann, al) = (family.add_guest("Ann"), family.add_guest("Al"))
+    expect family.host.put(family.at("guests/{al}/link"), field("guest", ann)).status() == 200
+    expect family.move(family.aunt, ann, none, a).status() == 200
+    max = family.add_guest_at("Max", b)
+    wish = family.wish(family.aunt, ann, "apart", max).text_at("id")
+
+    repairs = family.at("tables/{a}/repairs")
+    (hosts, uncles) = (family.host.get(repairs), family.uncle.get(repairs))
+    expect "\{\"moves\":{hosts.json_at("repairs.0.moves")}}" == moving([(ann, a, b), (max, b, c)])
+    expect hosts.text_at("repairs.1.broken_wishes.0") == wish
+    expect uncles.body == hosts.body.replace(json.quote(wish), "")
+  })
+}
+
 // The access test can't repeat a pin, since its other requests take the guest's table away.
 test "another party's host can't pin a guest" with scenarios {
   with_server(() => {

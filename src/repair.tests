@@ -1,9 +1,13 @@
 import random
 import ./sketch { moves, reply, sketch, wish }
 
-fn best(chart: Chart, wishes: [Str] = []) -> Repair {
-  suggest(chart, wishes.map(text => (Text(text), wish(text))), "A").repairs[0]
+fn offered(chart: Chart, wishes: [Str]) -> List<Repair> {
+  found = suggest(chart, wishes.map(text => (Text(text), wish(text))), "A")
+  expect not found.search_cut_short
+  found.repairs
 }
+
+fn best(chart: Chart, wishes: [Str] = []) -> Repair { offered(chart, wishes)[0] }
 
 test "one guest moves, and not a family" {
   expect best(sketch("A3 ann mom+dad+kid<; B3")).moves == moves("ann A B")
@@ -41,6 +45,60 @@ test "a child whose adult has declined counts among the guests disturbed" {
   var chart = sketch("A1 bo mom+dad+kid<; B1")
   reply(edit chart, "mom", :declined)
   expect best(chart).moves == moves("bo A B")
+}
+
+fn pinning(pinned: [Str], text: Str) -> Chart {
+  var chart = sketch(text)
+  for name in pinned { chart.set_pinned(GuestId(name), true) }
+  chart
+}
+
+// A repair that leaves no overflow.
+fn full_repair(made: Str, disturbed: Str, broken_wishes: List<Text> = []) -> Repair {
+  Repair {
+    moves: moves(made),
+    disturbed: disturbed.words().map(name => GuestId(name)),
+    overflow_left: 0,
+    broken_wishes,
+  }
+}
+
+test "a guest moves along, to keep a wish" {
+  var chart = pinning(["mom", "dad"], "A3 mom+dad ann bo; B4")
+  repair = best(chart, ["ann together bo"])
+  expect repair == full_repair("bo A B, ann A B", "ann bo")
+  expect merge.merge(edit chart, repair.moves) == :applied
+  expect chart.guests.all((_, guest) => guest.is_seated)
+}
+
+test "a pinned guest doesn't move along" {
+  expect offered(pinning(["mom", "dad", "bo"], "A3 mom+dad ann bo; B4"), ["ann together bo"])
+    == [full_repair("ann A B", "ann", ["ann together bo"])]
+}
+
+test "nobody moves along to a table that has no seat for them" {
+  expect best(pinning(["mom", "dad"], "A3 mom+dad ann bo; B1"), ["ann together bo"])
+    == full_repair("bo A B", "bo", ["ann together bo"])
+}
+
+test "a guest who moves along brings their own friend" {
+  expect best(pinning(["gran"], "A3 gran ann bo cy; B3"), ["ann together bo", "bo together cy"])
+    == full_repair("cy A B, bo A B, ann A B", "ann bo cy")
+}
+
+test "a guest at another table makes way, to keep a wish" {
+  expect best(pinning(["gran"], "A2 gran ann+al; B3 max; C1"), ["ann apart max"])
+    == full_repair("ann A B, max B C", "ann al max")
+}
+
+test "a pinned guest doesn't make way" {
+  expect offered(pinning(["gran", "max"], "A2 gran ann+al; B3 max; C1"), ["ann apart max"])
+    == [full_repair("ann A B", "ann al", ["ann apart max"])]
+}
+
+test "a wish is broken if keeping it would cost more" {
+  expect best(pinning(["gran"], "A6 gran ann bo+b+c+d+e; B6"), ["ann together bo"])
+    == full_repair("ann A B", "ann", ["ann together bo"])
 }
 
 fn random_chart(edit rng: random.Rng) -> Chart {
