@@ -20,14 +20,15 @@ test "a chain passes through full tables" {
 }
 
 // Tries every arrangement that moves at most four groups, and returns the least overflow of table 0
-// with the fewest guests moved for it. Everyone who moves has to find a seat.
+// with the least cost for it. Everyone who moves has to find a seat.
 fn best_by_brute_force(groups: [Group], seats: [Int]) -> (Int, Int) {
   var outcomes = List<(Int, Int)>()
   for arrangement in 0..seats.size.pow(groups.size) {
     var digits = arrangement, moved = 0, hops = 0, is_allowed = true, taken = 0
-    var wanted = [0; 4], has_gained = [false; 4]
-    for group in groups {
+    var wanted = [0; 4], has_gained = [false; 4], tables = [0; 6]
+    for index, group in groups {
       to = digits % seats.size
+      tables[index] = to
       digits /= seats.size
       wanted[to] += group.size
       if to == 0 {
@@ -35,7 +36,7 @@ fn best_by_brute_force(groups: [Group], seats: [Int]) -> (Int, Int) {
       }
 
       if to == group.table { continue }
-      moved += group.size
+      moved += group.size + group.without_adult
       hops += 1
       has_gained[to] = true
       if group.is_pinned { is_allowed = false }
@@ -46,19 +47,36 @@ fn best_by_brute_force(groups: [Group], seats: [Int]) -> (Int, Int) {
     }
 
     if is_allowed and hops <= 4 and taken <= seats[0] {
-      outcomes.push((max(wanted[0] - seats[0], 0), moved))
+      var broken = 0
+      for index, group in groups {
+        for Tie { other, kind } in group.ties {
+          if index < other and (tables[index] == tables[other]) != (kind is :together) {
+            broken += 1
+          }
+        }
+      }
+
+      outcomes.push((max(wanted[0] - seats[0], 0), moved + 4 * broken))
     }
   }
 
   outcomes.min() else panic("moving nobody is allowed")
 }
 
-test "the first chain is as good as any arrangement within four moves" (seed: u64) {
-  var rng = random.new(seed)
-  for _ in 0..20 { compare_on_random_chart(edit rng) }
+// Adds the wish that two groups' tables meet.
+fn tie(edit groups: List<Group>, one: Size, other: Size) {
+  kind: Kind = if groups[one].table == groups[other].table { :together } else { :apart }
+  groups[one].ties.push(Tie { other, kind })
+  groups[other].ties.push(Tie { other: one, kind })
 }
 
-fn compare_on_random_chart(edit rng: random.Rng) {
+test "the first chain is as good as any arrangement within four moves" (seed: u64) {
+  var rng = random.new(seed)
+  most_wishes = each(0, 8)
+  for _ in 0..20 { compare_on_random_chart(edit rng, most_wishes) }
+}
+
+fn compare_on_random_chart(edit rng: random.Rng, most_wishes: Size) {
   var groups: List<Group> = [waiting(0, 1 + rng.below(4))]
   for _ in 0..5 {
     size = 1 + rng.below(4)
@@ -66,20 +84,27 @@ fn compare_on_random_chart(edit rng: random.Rng) {
       table: rng.below(4),
       size,
       seated: if rng.below(5) == 0 { size - 1 } else { size },
+      without_adult: Int(rng.below(8) == 0),
       is_pinned: rng.below(6) == 0,
     })
   }
 
-  var seats = List.filled_by(4, _ => Int(rng.below(3)))
+  for _ in 0..rng.below(most_wishes + 1) {
+    one = rng.below(6)
+    tie(edit groups, one, (one + 1 + rng.below(5)) % 6)
+  }
+
+  most_spare = [2, 5][rng.below(2)]
+  var seats = List.filled_by(4, _ => Int(rng.below(most_spare + 1)))
   for group in groups { seats[group.table] += group.seated }
   var room = copy seats
   for group in groups { room[group.table] -= group.size }
 
-  (least_left, fewest_moved) = best_by_brute_force(groups, seats)
+  (least_left, least_cost) = best_by_brute_force(groups, seats)
   found = find(groups, room, 0)
   expect not found.is_cut_short
-  expect found.chains.is_empty() == (fewest_moved == 0)
-  if found.chains.first() is some(first) { expect first.cost == fewest_moved }
+  expect found.chains.is_empty() == (least_cost == 0)
+  if found.chains.first() is some(first) { expect first.cost == least_cost }
   for chain in found.chains {
     var after = copy room
     for hop in chain.hops {

@@ -1,5 +1,6 @@
 import random
 import ./sketch { moves, reply, sketch, wish }
+import ./wish as wishing { Kind }
 
 fn offered(chart: Chart, wishes: [Str]) -> List<Repair> {
   found = suggest(chart, wishes.map(text => (Text(text), wish(text))), "A")
@@ -121,11 +122,21 @@ fn random_chart(edit rng: random.Rng) -> Chart {
   chart
 }
 
+fn random_wishes(edit rng: random.Rng, chart: Chart, count: Size) -> List<(Text, Wish)> {
+  var guests = chart.guests.keys()
+  List.filled_by(count, index => {
+    rng.shuffle(edit guests)
+    kind = Kind.all[rng.below(2)]
+    ("wish {index}", Wish { author: "aunt", kind, first: guests[0], second: guests[1] })
+  })
+}
+
 test "every repair can be submitted, helps, and harms nobody" (seed: u64) {
   var rng = random.new(seed)
   chart = random_chart(edit rng)
+  wishes = random_wishes(edit rng, chart, each(0, 20))
   for at, _ in chart.tables {
-    for repair in suggest(chart, [], at).repairs {
+    for repair in suggest(chart, wishes, at).repairs {
       var after = copy chart
       expect merge.merge(edit after, repair.moves) == :applied
       expect after.overflow(at) < chart.overflow(at)
@@ -143,7 +154,7 @@ test "every repair can be submitted, helps, and harms nobody" (seed: u64) {
 }
 
 // The overflow that some moves leave at A, and their cost. It's none if they aren't a fair repair.
-fn score(chart: Chart, tried: [Move]) -> (Int, Int)? {
+fn score(chart: Chart, wishes: [(Text, Wish)], tried: [Move]) -> (Int, Int)? {
   after = merge.after_moves(chart, tried) catch _ { return none }
   if tried.any(move => move.to is some(to) and to != "A" and after.overflow(to) > 0) { return none }
 
@@ -155,7 +166,9 @@ fn score(chart: Chart, tried: [Move]) -> (Int, Int)? {
     if has_moved and was.is_attending() { disturbed += 1 }
   }
 
-  (after.overflow("A"), disturbed)
+  broken =
+    wishes.count(((_, made)) => made.standing(chart) is :met and made.standing(after) is not :met)
+  (after.overflow("A"), disturbed + 4 * broken)
 }
 
 // Every set of up to four moves that each take a different group to another table.
@@ -199,15 +212,18 @@ fn small_chart(edit rng: random.Rng) -> Chart {
 
 test "no set of up to four moves beats the first repair" (seed: u64) {
   var rng = random.new(seed)
-  for _ in 0..5 {
+  for wish_count in [0, 0, 2, 4, 6, 8, 12, 20] {
     chart = small_chart(edit rng)
-    Suggestions { repairs, search_cut_short, .. } = suggest(chart, [], "A")
+    wishes = random_wishes(edit rng, chart, wish_count)
+    Suggestions { repairs, search_cut_short, .. } = suggest(chart, wishes, "A")
     expect not search_cut_short
 
     first = repairs.first()?.moves else []
-    expect score(chart, first) == sets_of_moves(chart).filter_map(set => score(chart, set)).min()
+    expect score(chart, wishes, first)
+      == sets_of_moves(chart).filter_map(set => score(chart, wishes, set)).min()
     for repair in repairs {
-      expect score(chart, repair.moves) == (repair.overflow_left, repair.disturbed.size)
+      cost = repair.disturbed.size + 4 * repair.broken_wishes.size
+      expect score(chart, wishes, repair.moves) == (repair.overflow_left, cost)
     }
   }
 }
