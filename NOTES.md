@@ -1,20 +1,20 @@
 # Notes
 
 ## Open questions
-- **Who may read a wish?** SPEC.md only says that the caterer may not. Here a wish is shown to its author and the hosts. Repairs weigh everyone's wishes, so a relative might guess at one from which repairs are offered.
-- **Is a seat a numbered chair?** Here it's a place at a table, and guests pick their own chairs.
-- **Can a guest be seated before they reply?** Not here. Only attending guests take seats or count as meals.
+- **May a repair move a group in which a child's adult has declined?** That child can't be seated anywhere, so such a repair doesn't quite seat everyone it moves. Here it's offered if it seats all the others, and the child counts as disturbed.
 
 ## Rules that must always hold
 1. Every attending guest has exactly one seat, or is on the unseated list.
 2. Nobody who has declined has a seat, however old the chart that a move was made from.
-3. A suggested repair never moves a pinned guest, or separates a child from their required adult.
+3. A suggested repair never moves a pinned guest, separates a child from their required adult or costs anyone a seat, even to keep a wish.
 4. A linked group is never split between tables.
 5. No table seats more guests than it has seats.
 6. Nobody's move is overwritten by a relative who hadn't seen it, unless a host says so.
 7. The caterer never sees a wish, and nobody outside the party sees anything of it.
+8. Unless the reply says that it was cut short, no repair of up to four moves is better than the first, counting wishes.
 
 ## Other rules
+- A seat is a place at a table, and not a numbered chair. Only attending guests take seats or count as meals.
 - Guests who have just been moved get first call on free seats. Other waiting groups follow in the order of the guest list, and a group's waiting members sit down together or not at all.
 - A guest who declines keeps their links, their pin and their place with their group. If they accept again they go back to that table, and wait if it's full.
 - A pin needs a table, holds the guest's whole group there, and lasts until a host removes it. A table with a pinned guest can't be deleted.
@@ -24,7 +24,8 @@
 - Replies, meals and names aren't disputed: the latest edit of each field wins.
 - A merge compares only tables. If a guest was moved away and back again, an older move of them still applies.
 - A host's verdict overrules another move, but not a pin or a reply. A settled dispute stays listed until it's deleted.
-- A child whose adult isn't attending changes tables with their group, and counts as disturbed, though a repair can't seat them.
+- A wish is shown only to its author and the hosts, though repairs weigh everyone's.
+- A repair gets no credit for meeting a wish that's broken now. A second or third repair isn't offered if one that costs no more moves just some of the same groups.
 - Wishes never block a move. They're deleted with either of their guests.
 - Meals are free text, `standard` by default, and are counted without regard to case or surrounding spaces. The caterer sees that text. Unseated guests' meals are listed apart, and are in the total.
 - An invitation works once, for 14 days, and only while whoever made it is a host.

@@ -1,8 +1,10 @@
 // Searches for short chains of moves that relieve one table. It sees only numbers: tables and
 // groups are positions in their lists.
 //
-// A chain moves a group out of the table. If that crowds the group's new table, it moves another
-// out of there, perhaps back to the first, and so on until every table that gained guests has room.
+// A chain starts by moving a group out of that table, the source. Another move is only of use if it
+// mends a wish that the chain breaks, relieves a table that the chain crowds, or relieves the
+// source further. So the search takes those groups in turn, and tries each at every other table.
+// After that the group stays where it is, so that no set of moves is tried twice.
 import ./wish { Kind }
 
 const max_hops = 4
@@ -29,6 +31,11 @@ pub data Group {
 
 fn Group.attending(self) -> Int { @size + @without_adult }
 
+// The largest groups come first, and those that are alike come next to each other.
+fn Group.rank(self) -> (Int, Int, Int, Int) { (-@size, @seated, @without_adult, @ties.size) }
+
+fn Group.is_like(self, other: Group) -> Bool { @ties.is_empty() and @rank() == other.rank() }
+
 pub data Hop { group: Size, to: Size }
 pub data Chain { hops: List<Hop>, cost: Int }
 
@@ -39,12 +46,13 @@ type Search {
   groups: [Group],
   source: Size,
   movable: List<List<Size>>,  // each table's unpinned groups, largest first
-  destinations: List<Size>,   // the tables, likeliest first
+  destinations: List<Size>,   // the source, the others from the emptiest, and the source again
   unavoidable: Int,           // the overflow that would be left with every other table full
   empty_seats: Int,           // the source's, which are too few for any group that's waiting
   // The rest change as the search goes on.
   room: List<Int>,
-  tables: List<Size>,  // where each group is
+  decided: List<Size?>,      // each group's table, once it's known to move or to stay
+  staying: List<Size> = [],  // the unpinned groups that stay, in the order that was decided
   hops: List<Hop> = [],
   target: Int,  // the most overflow that a chain may leave
   best: List<Chain> = [],
@@ -58,29 +66,26 @@ pub fn find(groups: [Group], room: [Int], source: Size) -> Found {
     if not group.is_pinned { movable[group.table].push(index) }
   }
 
-  for edit indexes in movable {
-    indexes.sort_by(index => (-groups[index].size, groups[index].seated))
-  }
+  for edit indexes in movable { indexes.sort_by(index => groups[index].rank()) }
 
+  tables = List.filled_by(room.size, at => Size(at))
   var search = Search {
     groups,
     source,
     movable,
-    destinations: List
-      .filled_by(room.size, at => Size(at))
-      .sorted_by(at => (at != source, -room[at])),
+    destinations: tables.sorted_by(at => (at != source, -room[at])) + [source],
     unavoidable: max(-room[source] - room.sum(free => max(free, 0)), 0),
     empty_seats: room[source]
       + groups.sum(group => if group.table == source { group.size - group.seated } else { 0 }),
     room,
-    tables: groups.map(group => group.table),
+    decided: groups.map(group => if group.is_pinned { some(group.table) } else { none }),
     target: -room[source] - 1,
   }
 
   var is_cut_short = false
   for length in 1..=max_hops {
     search.steps_left = steps_per_length
-    search.extend(length)
+    search.extend(length, 0)
     if search.steps_left <= 0 { is_cut_short = true }
   }
 
@@ -89,69 +94,134 @@ pub fn find(groups: [Group], room: [Int], source: Size) -> Found {
 
 fn Search.overflow(self, at: Size) -> Int { max(-@room[at], 0) }
 
-fn Search.guests_moved(self) -> Int { @hops.sum(hop => @groups[hop.group].attending()) }
+// Tries the current chain, and those that add to it. `cost_so_far` counts its guests, and the
+// wishes that it breaks between groups whose tables are decided.
+// allow(may-not-terminate): each hop leaves one fewer, and there are at most `max_hops`.
+fn Search.extend(edit self, hops_left: Size, cost_so_far: Int) {
+  if not @could_improve(hops_left, cost_so_far) { return }
+  stayed_before = @staying.size
+  var cost = cost_so_far
+  for index in 0..@hops.size {
+    Hop { group, to } = @hops[index]
+    @steps_left -= @groups[group].ties.size
+    for at in 0..@groups[group].ties.size {
+      Tie { other, kind } = @groups[group].ties[at]
+      if @decided[other] is none and not wish.is_met(kind, @groups[other].table == to) {
+        @try_moving(other, hops_left, cost)
+        cost += @stay(other)
+      }
+    }
+  }
 
-// allow(may-not-terminate): each call has one hop fewer left, and there are at most `max_hops`.
-fn Search.extend(edit self, hops_left: Size) {
-  crowded = @hops.first_where(hop => hop.to != @source and @room[hop.to] < 0)?.to
-  if crowded is none { @consider() }
-  from = crowded else @source
-  if hops_left == 0 or @room[from] >= 0 or not @could_improve(from, hops_left) { return }
+  // Every wish that the chain breaks has now been counted.
+  crowded = @hops.first_where(hop => @is_crowded(hop.to))?.to
+  if crowded is none { @consider(cost) }
+  if hops_left > 0 { @relieve(crowded else @source, hops_left, cost) }
 
-  for group in @candidates(from) {
-    for index in 0..@destinations.size {
+  for group in @staying[stayed_before..] { @decided[group] = none }
+  @staying.truncate(stayed_before)
+}
+
+// Whether a table that guests move to is too full. The source is allowed to be.
+fn Search.is_crowded(self, at: Size) -> Bool { at != @source and @room[at] < 0 }
+
+// Tries moving each group out of a table that overflows. Of those that are alike, one is enough.
+// allow(may-not-terminate): see `extend`.
+fn Search.relieve(edit self, from: Size, hops_left: Size, cost_so_far: Int) {
+  if @room[from] >= 0 { return }
+  var cost = cost_so_far, previous: Size? = none
+  for index in 0..@movable[from].size {
+    group = @movable[from][index]
+    @steps_left -= 1
+    if @decided[group] is not none { continue }
+    if not (previous is some(other) and @groups[group].is_like(@groups[other])) {
+      if not @could_improve(hops_left, cost) { return }
+      @try_moving(group, hops_left, cost)
+    }
+
+    cost += @stay(group)
+    previous = group
+  }
+}
+
+// allow(may-not-terminate): see `extend`.
+fn Search.try_moving(edit self, group: Size, hops_left: Size, cost_so_far: Int) {
+  if hops_left == 0 { return }
+  Group { table: from, size, .. } = @groups[group]
+  cost = cost_so_far + @groups[group].attending()
+
+  // A swap is the likeliest way to relieve a table, so the source comes first. A group that moves
+  // just for a wish tries it last, and so takes a seat there only if no other table is as good.
+  first = if @room[from] < 0 { 0 } else { 1 }
+  @room[from] += size
+  if @could_improve(hops_left - 1, cost + @cost_of_leaving(group, hops_left - 1)) {
+    for index in first..first + @room.size {
       to = @destinations[index]
-      if @steps_left <= 0 { return }
+      if @steps_left <= 0 { break }
       @steps_left -= 1
       if to == from { continue }
 
       // The last group has to fit.
-      if hops_left == 1 and to != @source and @room[to] < @groups[group].size { continue }
+      if hops_left == 1 and to != @source and @room[to] < size { continue }
       @hops.push(Hop { group, to })
-      @shift(group, to)
-      @extend(hops_left - 1)
-      @shift(group, from)
+      @room[to] -= size
+      @extend(hops_left - 1, cost + @decide(group, to))
+      @room[to] += size
       _ = @hops.pop()
     }
   }
+
+  @room[from] -= size
+  @decided[group] = none
 }
 
-fn Search.shift(edit self, group: Size, to: Size) {
-  @room[@tables[group]] += @groups[group].size
-  @room[to] -= @groups[group].size
-  @tables[group] = to
-}
-
-// The groups that could leave a table. Of those that are alike and have no ties, one is enough.
-fn Search.candidates(edit self, from: Size) -> List<Size> {
-  @steps_left -= @movable[from].size
-  var found = List<Size>(), shapes = List<(Int, Int, Int)>()
-  for index in @movable[from] {
-    if @tables[index] != from { continue }
-    Group { size, seated, without_adult, ties, .. } = @groups[index]
-    if ties.is_empty() {
-      if shapes.has((size, seated, without_adult)) { continue }
-      shapes.push((size, seated, without_adult))
+// The cost of the wishes that a group breaks wherever it goes, with friends who can't follow.
+fn Search.cost_of_leaving(edit self, group: Size, hops_left: Size) -> Int {
+  @steps_left -= @groups[group].ties.size
+  broken_wish_cost * @groups[group].ties.count(tie => {
+    is_left_behind = if @decided[tie.other] is some(at) {
+      at == @groups[group].table
+    } else {
+      hops_left == 0
     }
 
-    found.push(index)
-  }
-
-  found
+    tie.kind is :together and is_left_behind
+  })
 }
 
-// Whether a chain that goes on by relieving `from` could be among the best.
-fn Search.could_improve(self, from: Size, hops_left: Int) -> Bool {
+// Returns the cost of the wishes that this breaks with the groups that were decided earlier.
+fn Search.decide(edit self, group: Size, at: Size) -> Int {
+  @decided[group] = at
+  @steps_left -= @groups[group].ties.size
+  broken_wish_cost * @groups[group].ties.count(
+    tie => @decided[tie.other] is some(there) and not wish.is_met(tie.kind, there == at)
+  )
+}
+
+fn Search.stay(edit self, group: Size) -> Int {
+  @staying.push(group)
+  @decide(group, @groups[group].table)
+}
+
+// Whether the current chain could be among the best, with up to `hops_left` more.
+fn Search.could_improve(edit self, hops_left: Int, cost: Int) -> Bool {
+  if @steps_left <= 0 { return false }
+  @steps_left -= 1
   largest = @movable[@source].first() else return false
-  (hops_from_source, elsewhere) = if from == @source {
-    (hops_left, 0)
-  } else {
-    (hops_left - 1, @overflow(from))
+
+  // Each crowded table takes a hop to relieve.
+  var hops_from_source = hops_left, elsewhere = 0
+  for index, hop in @hops {
+    if @is_crowded(hop.to) and @hops[..index].all(earlier => earlier.to != hop.to) {
+      hops_from_source -= 1
+      elsewhere += @overflow(hop.to)
+    }
   }
 
+  if hops_from_source < 0 { return false }
   least_left = max(@overflow(@source) - hops_from_source * @groups[largest].size, @unavoidable)
   if least_left != @target { return least_left < @target }
-  not @is_outdone(@guests_moved() + elsewhere + max(@overflow(@source) - @target, 0))
+  not @is_outdone(cost + elsewhere + max(@overflow(@source) - @target, 0))
 }
 
 // A chain isn't worth offering if one that costs no more moves just some of the same groups.
@@ -165,7 +235,7 @@ fn moves_all_of(hops: [Hop], part: [Hop]) -> Bool {
 }
 
 // Keeps the current chain, if it's among the best so far.
-fn Search.consider(edit self) {
+fn Search.consider(edit self, cost: Int) {
   left = @overflow(@source)
   if left > @target or (left > 0 and not @seats_newcomers()) { return }
   if left < @target {
@@ -173,8 +243,6 @@ fn Search.consider(edit self) {
     @best.clear()
   }
 
-  @steps_left -= @hops.sum(hop => @groups[hop.group].ties.size)
-  cost = @guests_moved() + broken_wish_cost * @broken_ties()
   if @is_outdone(cost) { return }
   chain = Chain { hops: @hops, cost }
   @best.retain(other => other.cost < cost or not moves_all_of(other.hops, chain.hops))
@@ -193,12 +261,4 @@ fn Search.seats_newcomers(self) -> Bool {
   }
 
   empty >= 0
-}
-
-fn Search.broken_ties(self) -> Int {
-  @hops.sum(hop => @groups[hop.group].ties.count(tie => {
-    // A tie between two groups that have both moved is counted from one end.
-    is_counted = @tables[tie.other] == @groups[tie.other].table or hop.group < tie.other
-    is_counted and not wish.is_met(tie.kind, @tables[tie.other] == hop.to)
-  }))
 }
