@@ -11,7 +11,7 @@
 5. No table seats more guests than it has seats.
 6. Nobody's move is overwritten by a relative who hadn't seen it, unless a host says so.
 7. The caterer never sees a wish, and nobody outside the party sees anything of it.
-8. Unless the reply says that it was cut short, no repair of up to four moves is better than the first, counting wishes.
+8. Unless the reply says that it was cut short, no repair of up to four moves is better than the first, counting wishes. With up to 200 guests, 20 tables and 100 wishes, no repair of one or two moves is better even then.
 
 ## Other rules
 - A seat is a place at a table, and not a numbered chair. Only attending guests take seats or count as meals.

@@ -60,7 +60,7 @@ type Search {
 }
 
 // `room` is each table's seats less its guests, so it's negative for one that overflows.
-pub fn find(groups: [Group], room: [Int], source: Size) -> Found {
+pub fn find(groups: [Group], room: [Int], source: Size, steps: Int = steps_per_length) -> Found {
   var movable = List.filled(room.size, List<Size>())
   for index, group in groups {
     if not group.is_pinned { movable[group.table].push(index) }
@@ -84,12 +84,18 @@ pub fn find(groups: [Group], room: [Int], source: Size) -> Found {
 
   var is_cut_short = false
   for length in 1..=max_hops {
-    search.steps_left = steps_per_length
+    is_unlimited = length <= 2 and is_ordinary_size(groups, room.size)
+    search.steps_left = if is_unlimited { Int.max_value() } else { steps }
     search.extend(length, 0)
     if search.steps_left <= 0 { is_cut_short = true }
   }
 
   Found { chains: search.best, is_cut_short }
+}
+
+// Up to this size, every chain of one or two hops is tried. A wish is a tie at each of its ends.
+fn is_ordinary_size(groups: [Group], table_count: Int) -> Bool {
+  groups.size <= 200 and table_count <= 20 and groups.sum(group => group.ties.size) / 2 <= 100
 }
 
 fn Search.overflow(self, at: Size) -> Int { max(-@room[at], 0) }

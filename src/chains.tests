@@ -19,9 +19,9 @@ test "a chain passes through full tables" {
   expect find(groups + [pinned], [-4, 1, 1, 1, 1], 0).chains == [Chain { hops, cost: 10 }]
 }
 
-// Tries every arrangement that moves at most four groups, and returns the least overflow of table 0
-// with the least cost for it. Everyone who moves has to find a seat.
-fn best_by_brute_force(groups: [Group], seats: [Int]) -> (Int, Int) {
+// Tries every arrangement that moves at most `most_hops` groups, and returns the least overflow of
+// table 0 with the least cost for it. Everyone who moves has to find a seat.
+fn best_by_brute_force(groups: [Group], seats: [Int], most_hops: Int) -> (Int, Int) {
   var outcomes = List<(Int, Int)>()
   for arrangement in 0..seats.size.pow(groups.size) {
     var digits = arrangement, moved = 0, hops = 0, is_allowed = true, taken = 0
@@ -46,7 +46,7 @@ fn best_by_brute_force(groups: [Group], seats: [Int]) -> (Int, Int) {
       if has_gained[at] and wanted[at] > seats[at] { is_allowed = false }
     }
 
-    if is_allowed and hops <= 4 and taken <= seats[0] {
+    if is_allowed and hops <= most_hops and taken <= seats[0] {
       var broken = 0
       for index, group in groups {
         for Tie { other, kind } in group.ties {
@@ -70,13 +70,8 @@ fn tie(edit groups: List<Group>, one: Size, other: Size) {
   groups[other].ties.push(Tie { other: one, kind })
 }
 
-test "the first chain is as good as any arrangement within four moves" (seed: u64) {
-  var rng = random.new(seed)
-  most_wishes = each(0, 8)
-  for _ in 0..20 { compare_on_random_chart(edit rng, most_wishes) }
-}
-
-fn compare_on_random_chart(edit rng: random.Rng, most_wishes: Size) {
+// Returns the groups, and each table's seats.
+fn random_chart(edit rng: random.Rng, most_wishes: Size) -> (List<Group>, List<Int>) {
   var groups: List<Group> = [waiting(0, 1 + rng.below(4))]
   for _ in 0..5 {
     size = 1 + rng.below(4)
@@ -97,22 +92,65 @@ fn compare_on_random_chart(edit rng: random.Rng, most_wishes: Size) {
   most_spare = [2, 5][rng.below(2)]
   var seats = List.filled_by(4, _ => Int(rng.below(most_spare + 1)))
   for group in groups { seats[group.table] += group.seated }
+  (groups, seats)
+}
+
+fn room_after(groups: [Group], seats: [Int], hops: [Hop]) -> List<Int> {
   var room = copy seats
-  for group in groups { room[group.table] -= group.size }
-
-  (least_left, least_cost) = best_by_brute_force(groups, seats)
-  found = find(groups, room, 0)
-  expect not found.is_cut_short
-  expect found.chains.is_empty() == (least_cost == 0)
-  if found.chains.first() is some(first) { expect first.cost == least_cost }
-  for chain in found.chains {
-    var after = copy room
-    for hop in chain.hops {
-      after[groups[hop.group].table] += groups[hop.group].size
-      after[hop.to] -= groups[hop.group].size
-    }
-
-    expect max(-after[0], 0) == least_left
-    expect chain.hops.all(hop => hop.to == 0 or after[hop.to] >= 0)
+  for index, group in groups {
+    room[hops.first_where(hop => hop.group == index)?.to else group.table] -= group.size
   }
+
+  room
+}
+
+// The overflow that the first chain leaves at table 0, and its cost.
+fn first_outcome(groups: [Group], seats: [Int], found: Found) -> (Int, Int) {
+  first = found.chains.first() else Chain { hops: [], cost: 0 }
+  (max(-room_after(groups, seats, first.hops)[0], 0), first.cost)
+}
+
+test "the first chain is as good as any arrangement within four moves" (seed: u64) {
+  var rng = random.new(seed)
+  most_wishes = each(0, 8)
+  for _ in 0..20 {
+    (groups, seats) = random_chart(edit rng, most_wishes)
+    (least_left, least_cost) = best_by_brute_force(groups, seats, 4)
+    found = find(groups, room_after(groups, seats, []), 0)
+    expect not found.is_cut_short
+    expect found.chains.is_empty() == (least_cost == 0)
+    expect first_outcome(groups, seats, found) == (least_left, least_cost)
+    for chain in found.chains {
+      after = room_after(groups, seats, chain.hops)
+      expect max(-after[0], 0) == least_left
+      expect chain.hops.all(hop => hop.to == 0 or after[hop.to] >= 0)
+    }
+  }
+}
+
+test "a search that runs out of steps says so, and still matches any two moves" (seed: u64) {
+  var rng = random.new(seed)
+  for _ in 0..10 {
+    (groups, seats) = random_chart(edit rng, 8)
+    (in_two, in_four) =
+      (best_by_brute_force(groups, seats, 2), best_by_brute_force(groups, seats, 4))
+    for steps in 0..300 by 7 {
+      found = find(groups, room_after(groups, seats, []), 0, steps)
+      outcome = first_outcome(groups, seats, found)
+      expect in_four <= outcome <= in_two
+      expect found.is_cut_short or outcome == in_four
+    }
+  }
+}
+
+test "with 200 guests, 20 tables and 100 wishes, the last two moves are tried too" {
+  // Everyone has a friend, and all but the last pair have one who's pinned.
+  var groups = List.filled_by(200, index => Group { ..seated(0, 1), is_pinned: index < 99 })
+  for pinned in 0..99 { tie(edit groups, pinned, pinned + 99) }
+  tie(edit groups, 198, 199)
+  groups[99].seated = 0
+  seats = List.filled_by(20, at => if at == 0 { 199 } else { 2 })
+  found = find(groups, room_after(groups, seats, []), 0, steps: 0)
+  expect found.is_cut_short
+  expect first_outcome(groups, seats, found) == (0, 2)
 }
