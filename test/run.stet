@@ -45,7 +45,10 @@ fn Party.submit(self, moves: [Move], outcome: Str) {
 }
 
 fn Party.repairs(self, at: Str) -> List<Moves> {
-  @api.get_json<Suggestions>("/parties/{@id}/tables/{at}/repairs").repairs
+  asked = Clock.monotonic()
+  found = @api.get_json<Suggestions>("/parties/{@id}/tables/{at}/repairs")
+  if Clock.monotonic() - asked > 1s { panic("repairs took over a second") }
+  found.repairs
 }
 
 fn Party.check_size(self, page: Str, list: Str, size: Int) {
@@ -73,6 +76,31 @@ fn crowd_one_table(party: Party) {
   _ = party.api.request("/parties/{party.id}/tables/{long}", shrink)
   party.check_size("chart", "unseated", 1_000)
   lap(edit since, "unseating a family of 1,000")
+}
+
+// Repairs are slowest when everyone waits for one table, each with friends who can't come along,
+// and a family that fits nowhere keeps the search hoping for more.
+fn repair_among_friends(party: Party, guest_count: Size, table_count: Size, wish_count: Size) {
+  tables = List.filled_by(table_count, _ => party.add("tables", `{"name":"Tiny","seats":1}`))
+  guests =
+    List.filled_by(guest_count - 2, _ => party.add("guests", json.encode(NewGuest { name: "n" })))
+  for _ in 0..2 {
+    _ = party.add("guests", json.encode(NewGuest { name: "n", linked_to: guests[0] }))
+  }
+
+  for batch in guests.chunks(50) {
+    party.submit(batch.map(guest => Move { guest, from: none, to: tables[0] }), "applied")
+  }
+
+  for i in 0..wish_count {
+    (first, second) = (guests[2 * i % guests.size], guests[(2 * i + 1) % guests.size])
+    _ = party.add("wishes", json.encode(NewWish { kind: "together", first, second, note: "" }))
+  }
+
+  var since = Clock.monotonic()
+  repair = party.repairs(tables[0])[0]
+  lap(edit since, "a repair among {guest_count} friends")
+  party.submit(repair.moves, "applied")
 }
 
 fn main() {
@@ -137,6 +165,11 @@ fn main() {
 
   party.id = party.api.post_json<Made>("/parties", `{"name":"One family"}`).id
   crowd_one_table(party)
+
+  for (guest_count, table_count, wish_count) in [(200, 20, 100), (1_000, 200, 2_000)] {
+    party.id = party.api.post_json<Made>("/parties", `{"name":"Friends"}`).id
+    repair_among_friends(party, guest_count, table_count, wish_count)
+  }
 
   // On Windows, :term is a kill.
   stopped = exec.stop(server, :term, 10s)
