@@ -37,19 +37,20 @@ fn set_up_customer(name: Str) -> Customer {
   (round, long) = (family.add_table("{name} round", 1), family.add_table("{name} long", 3))
   gran = family.add_guest_at("{name} gran", round)
   late = family.add_guest_at("{name} late", round)
-  _ = family.host.put(family.at("guests/{late}/pin"), "")
-  _ = family.host.delete(family.at("guests/{late}/pin"))
-  _ = family.host.put(family.at("guests/{gran}/pin"), "")
   _ = family.move(family.uncle, late, none, long)
   _ = family.move(family.aunt, late, round, round)
   _ = family.wish(family.aunt, gran, "apart", late, "{name} quarrel")
   (first, second) = (family.add_guest("{name} first"), family.add_guest("{name} second"))
-  for tie in ["adult", "linked_to"] {
-    _ = family.aunt.post(
-      family.at("guests"),
-      json.object().put("name", "{name} kin").put(tie, gran).finish(),
-    )
-  }
+  kin = ["adult", "linked_to"].map(tie => {
+    body = json.object().put("name", "{name} kin").put(tie, gran).finish()
+    family.aunt.post(family.at("guests"), body).text_at("id")
+  })
+
+  // The access test repeats a pin on a guest who's added as the pinned one was. A pin needs a
+  // table, so these are guests who start out with one.
+  _ = family.host.put(family.at("guests/{kin[0]}/pin"), "")
+  _ = family.host.delete(family.at("guests/{kin[0]}/pin"))
+  _ = family.host.put(family.at("guests/{kin[1]}/pin"), "")
 
   for tie in ["adult", "link"] {
     _ = family.host.put(family.at("guests/{first}/{tie}"), field("guest", second))
@@ -391,7 +392,6 @@ test "a repair keeps a wish for a relative who can't see it" with scenarios {
   })
 }
 
-// The access test can't repeat a pin, since its other requests take the guest's table away.
 test "another party's host can't pin a guest" with scenarios {
   with_server(() => {
     (family, others) = (Family(), Family("katz"))
