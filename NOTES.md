@@ -1,6 +1,7 @@
 # Notes
 
 ## Open questions
+- **Should every move have to give a `version`?** Rule 6 can't be kept from `from` alone, since a guest may have left that table and come back, or been linked there. Here it's optional, so that older clients still work, but in those two cases even their up-to-date moves are disputed. Moves and links from before versions were added aren't remembered.
 - **May a repair move a group in which a child's adult has declined?** That child can't be seated anywhere, so such a repair doesn't quite seat everyone it moves. Here it's offered if it seats all the others, and the child counts as disturbed.
 
 ## Rules that must always hold
@@ -22,7 +23,7 @@
 - Linking a guest, or giving a child an adult, joins their two groups at the other guest's table, or at the first one's if the other has none. Unlinking an adult takes their children along.
 - A child has one required adult, who can't be a child too, and can't be deleted while they have that job.
 - Replies, meals and names aren't disputed: the latest edit of each field wins.
-- A merge compares only tables. If a guest was moved away and back again, an older move of them still applies.
+- A move without a `version` is disputed if its guest has been at `from` before, was linked there, or has left ten different tables. It isn't disputed for a new guest in the group, a link between guests who have never had a table, or a guest whose table was deleted.
 - A host's verdict overrules another move, but not a pin or a reply. A settled dispute stays listed until it's deleted.
 - A wish is shown only to its author and the hosts, though repairs weigh everyone's.
 - A repair gets no credit for meeting a wish that's broken now. A second or third repair isn't offered if one that costs no more moves just some of the same groups.

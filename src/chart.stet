@@ -6,6 +6,7 @@ import error
 import json { Json }
 import server/store
 import ./names { Name }
+import ./trail { Trail }
 
 // A dispute saves the id that a client sent, even if there's no such table, so its size is limited.
 pub type TableId = distinct Text where Str(it).size <= 64
@@ -32,6 +33,7 @@ pub data Guest {
   table: TableId? = none,
   is_seated: Bool = false,
   is_pinned: Bool = false,
+  trail: Trail = Trail {},
 }
 
 pub fn Guest.is_attending(self) -> Bool { @card.reply is :attending }
@@ -138,6 +140,9 @@ pub fn Chart.remove_table(edit self, id: TableId) {
     if guest.table == id {
       guest.is_seated = false
       guest.table = none
+
+      // The move that brought them here has been undone, so reseating them overwrites nothing.
+      guest.trail = Trail { ..guest.trail.after_stay(id), was_unplaced: false }
     }
   }
 
@@ -164,6 +169,11 @@ pub fn Chart.add_guest(edit self, id: GuestId, take card: Card, company: Company
       found = @find_adult(adult)
       Guest { card, group: found.group, table: found.table, adult }
     }
+  }
+
+  // A new guest has no move that could be overwritten, so nobody's stay ends.
+  for _, edit member in @guests {
+    if member.group == guest.group { member.trail.version += 1 }
   }
 
   @next_group += 1
@@ -222,11 +232,45 @@ pub fn Chart.link(edit self, id: GuestId, other: GuestId) {
   at = @guests[other].table else @guests[id].table
   @place_group(joining, at)
   @place_group(joined, at)
-  for _, edit guest in @guests {
-    if guest.group == joining { guest.group = joined }
+  prove every each, was in old @guests {
+    @guests.get(each) is some(now) and now.group == was.group and now.adult == was.adult
   }
 
+  if joining != joined { @join_groups(joining, joined, at) }
+  prove @guests.get(id)?.group == joined and @guests.get(other)?.group == joined
+  prove every guest: GuestId { @guests.get(guest)?.adult == (old @guests).get(guest)?.adult }
   @seat_waiting()
+}
+
+// Makes one group of two that are at the same table.
+fn Chart.join_groups(edit self, joining: Int, joined: Int, at: TableId?) {
+  proved require joined < @next_group
+  proved require every _, guest in @guests {
+    if guest.group == joining or guest.group == joined { guest.table == at }
+  }
+
+  claim identical(@tables, old @tables)
+  claim every id: GuestId { @guests.has(id) == (old @guests).has(id) }
+  claim every id, was in old @guests {
+    @guests.get(id) is some(now)
+      and if was.group == joining or was.group == joined {
+        now == Guest { ..was, group: joined, trail: now.trail }
+      } else {
+        now == was
+      }
+  }
+
+  // Until one of them has had a table, nobody has a move that could be overwritten.
+  ends_stays = at is not none or @guests.any((_, guest) => {
+    (guest.group == joining or guest.group == joined) and not guest.trail.tables.is_empty()
+  })
+
+  for _, edit guest in @guests {
+    if guest.group == joining or guest.group == joined {
+      guest.group = joined
+      if ends_stays { guest.trail = guest.trail.after_stay(at) } else { guest.trail.version += 1 }
+    }
+  }
 }
 
 // Gives a guest and their children a group of their own. Nobody changes tables.
@@ -264,8 +308,9 @@ pub fn Chart.clear_adult(edit self, child: GuestId) {
   @seat_waiting()
 }
 
-// Takes a guest's group from one table to another. None is no table.
-pub data Move { guest: GuestId, from: TableId?, to: TableId? }
+// Takes a guest's group from one table to another. None is no table. `from` and `version` are the
+// guest's on the chart that the sender saw.
+pub data Move { guest: GuestId, from: TableId?, to: TableId?, version: Int? = none }
 pub Move is Json { writes_null = true }
 
 // Moves change no reply or link, and leave pinned guests and other groups where they were.
@@ -273,7 +318,7 @@ pub spec fn moves_only_movers(before: Chart, after: Chart, moves: [Move]) -> Boo
   every id: GuestId { after.guests.has(id) == before.guests.has(id) }
     and every id, was in before.guests {
       after.guests.get(id) is some(now)
-        and now == Guest { ..was, table: now.table, is_seated: now.is_seated }
+        and now == Guest { ..was, table: now.table, is_seated: now.is_seated, trail: now.trail }
         and if was.is_pinned
             or every move in moves { before.guests.get(move.guest)?.group != was.group } {
               now.table == was.table and (now.is_seated or not was.is_seated)
@@ -307,7 +352,7 @@ fn Chart.place_group(edit self, group: Int, to: TableId?) {
   claim every id, was in old @guests {
     @guests.get(id)
       == if succeeds and was.group == group and was.table != to {
-        Guest { ..was, table: to, is_seated: false }
+        Guest { ..was, table: to, is_seated: false, trail: was.trail.after_stay(was.table) }
       } else {
         was
       }
@@ -322,6 +367,7 @@ fn Chart.place_group(edit self, group: Int, to: TableId?) {
 
   for _, edit guest in @guests {
     if guest.group == group and guest.table != to {
+      guest.trail = guest.trail.after_stay(guest.table)
       guest.is_seated = false
       guest.table = to
     }

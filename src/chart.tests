@@ -1,3 +1,4 @@
+import ./edits { Step, take_step }
 import ./sketch { moves, reply, show, sketch }
 
 test "a group that doesn't fit waits together, and bumps nobody" {
@@ -79,57 +80,6 @@ test "a child whose adult declined gets a seat with a new one" {
   reply(edit chart, "mom", :declined)
   chart.set_adult("kid", "aunt")
   expect show(chart) == "A; B kid aunt"
-}
-
-type Who = mom | dad | kid | ann | bo | cy | new
-type Where = a | b | c
-type FewSeats = Int where 1 <= it <= 5
-
-type Step =
-  | add(Who, Who?, Bool)
-  | remove(Who)
-  | answer(Who, Rsvp)
-  | move(Who, Where?)
-  | swap(Who, Who)
-  | pin(Who, Bool)
-  | link(Who, Who)
-  | unlink(Who)
-  | adult(Who, Who?)
-  | resize(Where, FewSeats)
-  | fold(Where)
-
-fn Who.id(self) -> GuestId { GuestId(@name) }
-fn Where.id(self) -> TableId { TableId(@name.upper_ascii()) }
-
-fn take_step(edit chart: Chart, step: Step) {
-  match step {
-    :add(who, other, is_child) => if not chart.guests.has(who.id()) {
-      company: Company = match other {
-        none => :alone
-        some(adult) if is_child => :child_of(adult.id())
-        some(partner) => :linked_to(partner.id())
-      }
-
-      chart.add_guest(who.id(), Card { name: who.name, reply: :attending }, company)
-    }
-    :remove(who) => chart.remove_guest(who.id())
-    :answer(who, rsvp) => reply(edit chart, who.id(), rsvp)
-    :move(who, to) => chart.make_moves([Move { guest: who.id(), from: none, to: to?.id() }])
-    :swap(one, other) => {
-      (here, there) = (chart.find_guest(one.id()).table, chart.find_guest(other.id()).table)
-      chart.make_moves([
-        Move { guest: one.id(), from: here, to: there },
-        Move { guest: other.id(), from: there, to: here },
-      ])
-    }
-    :pin(who, is_pinned) => chart.set_pinned(who.id(), is_pinned)
-    :link(who, other) => chart.link(who.id(), other.id())
-    :unlink(who) => chart.unlink(who.id())
-    :adult(who, some(adult)) => chart.set_adult(who.id(), adult.id())
-    :adult(who, none) => chart.clear_adult(who.id())
-    :resize(at, seats) => chart.set_table(at.id(), Table { name: at.name, seats })
-    :fold(at) => chart.remove_table(at.id())
-  }
 }
 
 fn is_waiting(chart: Chart, guest: Guest) -> Bool {

@@ -11,6 +11,7 @@ pub data GuestView {
   reply: Rsvp,
   meal: Text,
   table: TableId?,
+  version: Int,
   group: Int,
   adult: GuestId?,
   pinned: Bool,
@@ -84,6 +85,7 @@ pub fn GuestView.new(chart: Chart, id: GuestId) -> GuestView {
     reply: guest.card.reply,
     meal: guest.card.meal,
     table: guest.table,
+    version: guest.trail.version,
     group: guest.group,
     adult: guest.adult,
     pinned: guest.is_pinned,

@@ -71,18 +71,26 @@ pub fn Family.reply(self, guest: Str, reply: Str) {
 pub fn Family.chart(self) -> Reply { @aunt.get(@at("chart")) }
 
 // The body for some moves, each of which is a guest, where they were seen and where they go.
-pub fn moving(moves: [(Str, Str?, Str?)]) -> Text {
-  sent = moves.map(((guest, from, to)) => Move {
+pub fn moving(moves: [(Str, Str?, Str?)], versions: [Int?] = []) -> Text {
+  var sent = moves.map(((guest, from, to)) => Move {
     guest: GuestId(guest),
     from: from.map(id => TableId(id)),
     to: to.map(id => TableId(id)),
   })
 
+  for index, version in versions { sent[index].version = version }
   json.object().put("moves", sent).finish()
 }
 
-pub fn Family.move(self, by: TestClient, guest: Str, from: Str?, to: Str?) -> Reply {
-  by.post(@at("moves"), moving([(guest, from, to)]))
+pub fn Family.move(
+  self,
+  by: TestClient,
+  guest: Str,
+  from: Str?,
+  to: Str?,
+  version: Int? = none,
+) -> Reply {
+  by.post(@at("moves"), moving([(guest, from, to)], [version]))
 }
 
 pub fn Family.add_guest_at(self, name: Str, at: Str) -> Text {

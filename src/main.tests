@@ -39,6 +39,7 @@ fn set_up_customer(name: Str) -> Customer {
   late = family.add_guest_at("{name} late", round)
   _ = family.move(family.uncle, late, none, long)
   _ = family.move(family.aunt, late, round, round)
+  _ = family.move(family.aunt, late, round, round, version: 1)
   _ = family.wish(family.aunt, gran, "apart", late, "{name} quarrel")
   (first, second) = (family.add_guest("{name} first"), family.add_guest("{name} second"))
   kin = ["adult", "linked_to"].map(tie => {
@@ -257,6 +258,25 @@ test "a dispute can't be accepted for a guest who has since declined or been pin
   })
 }
 
+test "a move from before a guest left and came back is left to a host" with scenarios {
+  with_server(() => {
+    family = Family()
+    (left, right) = (family.add_table("Left", 1), family.add_table("Right", 1))
+    middle = family.add_table("Middle", 1)
+    ann = family.add_guest_at("Ann", left)
+    seen = family.chart().int_at("tables.0.guests.0.version")
+    expect family.move(family.uncle, ann, left, middle).status() == 200
+    current = family.move(family.uncle, ann, middle, left).int_at("guests.0.version")
+
+    power_loss()
+    start([])
+    expect family.move(family.aunt, ann, left, right).status() == 202
+    expect family.move(family.aunt, ann, left, right, seen).status() == 202
+    expect family.chart().text_at("tables.0.guests.0.id") == ann
+    expect family.move(family.aunt, ann, left, right, current).text_at("outcome") == "applied"
+  })
+}
+
 test "a move has to name both tables" with scenarios {
   with_server(() => {
     family = Family()
@@ -386,7 +406,8 @@ test "a repair keeps a wish for a relative who can't see it" with scenarios {
 
     repairs = family.at("tables/{a}/repairs")
     (hosts, uncles) = (family.host.get(repairs), family.uncle.get(repairs))
-    expect "\{\"moves\":{hosts.json_at("repairs.0.moves")}}" == moving([(ann, a, b), (max, b, c)])
+    expect "\{\"moves\":{hosts.json_at("repairs.0.moves")}}"
+      == moving([(ann, a, b), (max, b, c)], versions: [2, 1])
     expect hosts.text_at("repairs.1.broken_wishes.0") == wish
     expect uncles.body == hosts.body.replace(json.quote(wish), "")
   })

@@ -1,14 +1,14 @@
 // Merges moves that may have been made from an old chart.
 //
-// Each move says where its sender saw the guest, so a merge needs no history. Moves that are sent
+// Each move says how its sender saw the guest, so a merge needs no old charts. Moves that are sent
 // together, such as the halves of a swap, are made together or not at all.
 import error
-import ./chart as charts { Chart, Move }
+import ./chart as charts { Chart, Guest, Move }
 
 pub type Outcome =
   | applied
   | already_done  // Someone else had the same idea, so a swap isn't swapped back.
-  | disputed      // Someone has moved one of the guests since, so a host has to decide.
+  | disputed      // One of the guests may have been moved or linked since, so a host decides.
 
 pub fn merge(edit chart: Chart, moves: [Move]) -> Outcome {
   claim charts.moves_only_movers(old chart, chart, moves)
@@ -34,9 +34,16 @@ pub fn merge(edit chart: Chart, moves: [Move]) -> Outcome {
   // Try them first, since moves that can't be made are refused and not disputed.
   moved = after_moves(chart, moves)
   if moves.all(move => chart.guests[move.guest].table == move.to) { return :already_done }
-  if moves.any(move => chart.guests[move.guest].table != move.from) { return :disputed }
+  if moves.any(move => is_stale(move, chart.guests[move.guest])) { return :disputed }
   chart = moved
   :applied
+}
+
+// Without a version, a move could have been made during any of the guest's stays at `from`.
+fn is_stale(move: Move, guest: Guest) -> Bool {
+  if guest.table != move.from { return true }
+  version = move.version else return guest.trail.has_stayed(move.from)
+  version != guest.trail.version
 }
 
 // Returns the chart with the moves made, wherever their guests are now.

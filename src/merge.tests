@@ -1,3 +1,5 @@
+import ./chart as charts { Card, GuestId, Rsvp }
+import ./edits { Step, take_step }
 import ./sketch { moves, reply, show, sketch }
 
 test "swaps of different guests merge, in either order" {
@@ -42,4 +44,111 @@ test "moves can't split a group, or use a table that's gone" {
   expect merge(edit chart, moves("ann A B, bo A C")) fails e and e.client_code() == "splits_group"
   expect merge(edit chart, moves("ann A D")) fails error.Error { status: 404, .. }
   expect show(chart) == "A ann bo; B; C"
+}
+
+// The moves, with the versions that their guests have on this chart.
+fn made_from(seen: Chart, text: Str) -> List<Move> {
+  moves(text).map(move => Move { ..move, version: seen.guests[move.guest].trail.version })
+}
+
+test "a move is disputed if its guest has been moved away and back" {
+  var chart = sketch("A1 ann; B1; C1")
+  stale = each(moves("ann A C"), made_from(chart, "ann A C"))
+  expect merge(edit chart, moves("ann A B")) == :applied
+  expect merge(edit chart, moves("ann B A")) == :applied
+  expect merge(edit chart, stale) == :disputed
+  expect merge(edit chart, made_from(chart, "ann A C")) == :applied
+}
+
+test "a move doesn't drag along a guest who has been linked since" {
+  var chart = sketch(each("A2 ann; B1 bo; C2", "A2 ann bo; C2", "A2 ann; C2; - bo"))
+  stale = each(moves("ann A C"), made_from(chart, "ann A C"))
+  if each(true, false) { chart.link("bo", "ann") } else { chart.set_adult("bo", "ann") }
+  expect merge(edit chart, stale) == :disputed
+  expect merge(edit chart, made_from(chart, "ann A C")) == :applied
+}
+
+test "a guest who has never been moved follows a move that gives no version" {
+  var chart = sketch("A2; - ann bo")
+  stale = made_from(chart, "ann - A")
+  if each(true, false) {
+    chart.link("bo", "ann")
+  } else {
+    chart.add_guest("kid", Card { name: "Kid" }, :child_of("ann"))
+  }
+
+  expect merge(edit chart, stale) == :disputed
+  expect merge(edit chart, moves("ann - A")) == :applied
+}
+
+test "replies, pins and other guests' moves don't make a move stale" {
+  var chart = sketch("A3 ann+bo cy; B3")
+  early = each(moves("ann A B"), made_from(chart, "ann A B"))
+  for rsvp in [Rsvp.declined, :attending] { reply(edit chart, "ann", rsvp) }
+  for is_pinned in [true, false] { chart.set_pinned("ann", is_pinned) }
+  chart.link("ann", "bo")
+  expect merge(edit chart, moves("cy A B")) == :applied
+  expect merge(edit chart, early) == :applied
+}
+
+test "a deleted table's guests can be reseated without a version" {
+  var chart = sketch("A1 ann; B1")
+  chart.remove_table("A")
+  expect merge(edit chart, moves("ann - B")) == :applied
+}
+
+test "a guest who has left ten tables needs a version, and remembers no more" {
+  names = "ABCDEFGHIJKL".char_list()
+  var chart = sketch(names.map(name => "{name}1").join(";") + " ann")
+  for count in 0..11 {
+    text = "ann {names[11 - count]} {names[10 - count]}"
+    expect merge(edit chart, moves(text)) == if count < 10 { :applied } else { :disputed }
+    if count == 10 { expect merge(edit chart, made_from(chart, text)) == :applied }
+  }
+
+  expect chart.guests["ann"].trail.tables.size == 10
+}
+
+// Whether the guest is where a relative or a link put them at some point in these charts. Being
+// added to a table, or losing a table that's deleted, isn't a move.
+fn was_moved(history: [Chart], id: GuestId) -> Bool {
+  var is_moved = false
+  for index in 1..history.size {
+    was = history[index - 1].guests.get(id) else continue
+    now = history[index].guests.get(id) else continue
+    if was.table != now.table {
+      is_moved = was.table is not some(at) or history[index].tables.has(at)
+    }
+  }
+
+  is_moved
+}
+
+test "whichever old chart a move was made from, it overwrites no later move" (steps: List<Step>) {
+  var history: List<Chart> = [sketch("A4 mom+dad+kid<; B2 ann+bo; C2 cy; D9")]
+  for step in steps {
+    var edited = copy history[history.size - 1]
+    take_step(edit edited, step) catch _ { continue }
+
+    // The server never gives a deleted guest's id to a new one.
+    added = edited.guests.keys().filter(id => not history[history.size - 1].guests.has(id))
+    if history.any(earlier => added.any(id => earlier.guests.has(id))) { history.clear() }
+
+    history.push(edited)
+    for age, seen in history {
+      for id, guest in seen.guests {
+        for version in [some(guest.trail.version), none] {
+          var chart = copy edited
+          move = Move { guest: id, from: guest.table, to: "D", version }
+          outcome = merge(edit chart, [move]) catch _ { continue }
+          if age == history.size - 1 and version is not none { expect outcome == :applied }
+          for other, now in chart.guests {
+            if now.table != edited.guests[other].table {
+              expect not was_moved(history[age..], other)
+            }
+          }
+        }
+      }
+    }
+  }
 }

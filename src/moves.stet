@@ -21,7 +21,7 @@ pub fn add_routes(edit router: http.Router<Text>) {
 }
 
 // Both tables have to be sent, even if null, so that a forgotten field doesn't unseat anyone.
-data SentMove { guest: GuestId, from: TableId??, to: TableId?? }
+data SentMove { guest: GuestId, from: TableId??, to: TableId??, version: Int? }
 type SentMoves = List<SentMove> where 1 <= it.size <= 50
 data Submission is Json { moves: SentMoves }
 data Receipt is Json { outcome: Outcome, dispute: Text?, guests: List<GuestView> }
@@ -31,6 +31,7 @@ fn submit(caller: SignedIn<Text>, request: Request, party: Str, sent: Submission
     guest: move.guest,
     from: error.check_field("from", move.from, "is needed, and is null for no table"),
     to: error.check_field("to", move.to, "is needed, and is null for no table"),
+    version: move.version,
   })
 
   database.write(request, caller, (state, tx) => {

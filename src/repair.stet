@@ -27,6 +27,7 @@ pub fn suggest(chart: Chart, wishes: [(Text, Wish)], at: TableId) -> Suggestions
       guest: leaders[hop.group],
       from: chart.tables.key_at(groups[hop.group].table),
       to: chart.tables.key_at(hop.to),
+      version: chart.guests[leaders[hop.group]].trail.version,
     })
 
     try_out(chart, wishes, at, moves)

@@ -2,10 +2,19 @@ import random
 import ./sketch { moves, reply, sketch, wish }
 import ./wish as wishing { Kind }
 
+// Checks each move's version, and then leaves it out, so that a test can write just the tables.
 fn offered(chart: Chart, wishes: [Str]) -> List<Repair> {
   found = suggest(chart, wishes.map(text => (Text(text), wish(text))), "A")
   expect not found.search_cut_short
-  found.repairs
+  var repairs = copy found.repairs
+  for edit repair in repairs {
+    for edit move in repair.moves {
+      expect move.version == chart.guests[move.guest].trail.version
+      move.version = none
+    }
+  }
+
+  repairs
 }
 
 fn best(chart: Chart, wishes: [Str] = []) -> Repair { offered(chart, wishes)[0] }

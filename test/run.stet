@@ -16,7 +16,7 @@ data NewGuest is Json {
 }
 
 data NewWish is Json { kind: Text = "apart", first: Text, second: Text, note: Text }
-data Move { guest: Text, from: Text?, to: Text }
+data Move { guest: Text, from: Text?, to: Text, version: Int? = none }
 Move is Json { writes_null = true }
 data Moves is Json { moves: List<Move> }
 data Suggestions is Json { repairs: List<Moves> }
