@@ -124,7 +124,8 @@ fn was_moved(history: [Chart], id: GuestId) -> Bool {
   is_moved
 }
 
-test "whichever old chart a move was made from, it overwrites no later move" (steps: List<Step>) {
+// After each step, tries a move of each guest from each chart so far, with and without a version.
+fn expect_no_overwrites(steps: [Step]) {
   var history: List<Chart> = [sketch("A4 mom+dad+kid<; B2 ann+bo; C2 cy; D9")]
   for step in steps {
     var edited = copy history[history.size - 1]
@@ -151,4 +152,23 @@ test "whichever old chart a move was made from, it overwrites no later move" (st
       }
     }
   }
+}
+
+test "whichever old chart a move was made from, it overwrites no later move" (steps: List<Step>) {
+  expect_no_overwrites(steps)
+}
+
+// Generated steps seldom bring a guest back to a table, so this tries every short history of two.
+test "no four edits of two guests let an old move overwrite a later one" {
+  choices: List<Step> = [
+    :move(:ann, :b),
+    :move(:ann, :c),
+    :move(:ann, none),
+    :move(:cy, none),
+    :link(:cy, :ann),
+    :unlink(:cy),
+    :fold(:c),
+  ]
+
+  expect_no_overwrites(List.filled_by(4, _ => choices[each(0..7)]))
 }
