@@ -326,10 +326,28 @@ pub spec fn moves_only_movers(before: Chart, after: Chart, moves: [Move]) -> Boo
     }
 }
 
+// The moves name real guests and tables, move no pinned guest, and agree on where each group goes.
+pub spec fn can_place(chart: Chart, moves: [Move]) -> Bool {
+  every move in moves {
+    chart.guests.get(move.guest) is some(mover)
+      and if move.to is some(at) { chart.tables.has(at) }
+      and every _, guest in chart.guests {
+        if guest.group == mover.group and guest.is_pinned { guest.table == move.to }
+      }
+      and every other in moves {
+        if chart.guests.get(other.guest)?.group == mover.group { other.to == move.to }
+      }
+  }
+}
+
 // Makes the moves from wherever their guests are now. If this fails, discard the chart, since some
 // may have been made.
 pub fn Chart.make_moves(edit self, moves: [Move]) {
   claim moves_only_movers(old self, self, moves)
+  claim can_place(old self, moves)
+    == (succeeds and every move in moves {
+      @guests.get(move.guest) is some(now) and now.table == move.to
+    })
 
   for move in moves {
     if move.to is some(to) { _ = @find_table(to) }

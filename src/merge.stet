@@ -10,18 +10,47 @@ pub type Outcome =
   | already_done  // Someone else had the same idea, so a swap isn't swapped back.
   | disputed      // One of the guests may have been moved or linked since, so a host decides.
 
+// The move's guest is where its sender saw them, and can't have been moved or linked since.
+pub spec fn is_up_to_date(chart: Chart, move: Move) -> Bool {
+  chart.guests.get(move.guest) is some(guest)
+    and guest.table == move.from
+    and if move.version is some(version) {
+      version == guest.trail.version
+    } else {
+      not guest.trail.has_stayed(move.from)
+    }
+}
+
+pub spec fn are_made(chart: Chart, moves: [Move]) -> Bool {
+  every move in moves {
+    chart.guests.get(move.guest) is some(guest) and guest.table == move.to
+  }
+}
+
+pub spec fn are_allowed(chart: Chart, moves: [Move]) -> Bool {
+  every move in moves { chart.guests.get(move.guest)?.card.reply == :attending }
+    and charts.can_place(chart, moves)
+}
+
 pub fn merge(edit chart: Chart, moves: [Move]) -> Outcome {
   claim charts.moves_only_movers(old chart, chart, moves)
 
-  // The chart changes only if each guest was where the sender saw them, and then every move is
-  // made.
+  // Moves are refused only for a reply, a pin, a split group, or a guest or a table that's gone.
+  claim succeeds == are_allowed(old chart, moves)
+  claim if succeeds {
+    result
+      == if are_made(old chart, moves) {
+        :already_done
+      } else if every move in moves { is_up_to_date(old chart, move) } {
+        :applied
+      } else {
+        :disputed
+      }
+  }
+
+  // Either every move is made, or the chart doesn't change.
   claim if succeeds and result is :applied {
-    every move in moves {
-      (old chart).guests.get(move.guest) is some(was)
-        and was.table == move.from
-        and chart.guests.get(move.guest) is some(now)
-        and now.table == move.to
-    }
+    are_made(chart, moves)
   } else {
     identical(chart, old chart)
   }
@@ -48,11 +77,9 @@ fn is_stale(move: Move, guest: Guest) -> Bool {
 
 // Returns the chart with the moves made, wherever their guests are now.
 pub fn after_moves(chart: Chart, moves: [Move]) -> Chart {
-  claim if succeeds { charts.moves_only_movers(chart, result, moves) }
+  claim succeeds == are_allowed(chart, moves)
   claim if succeeds {
-    every move in moves {
-      result.guests.get(move.guest) is some(now) and now.table == move.to
-    }
+    charts.moves_only_movers(chart, result, moves) and are_made(result, moves)
   }
 
   for move in moves {
