@@ -25,10 +25,22 @@ table may(role: Role, action: Action) -> Bool {
 // One of a party's helpers. The role and the reader are private, so that handlers can't use them.
 pub check Viewer { reader: Reader, role: Role, pub readonly id: Text }
 
-pub fn viewer_for(state: State, caller: http.SignedIn<Text>, party: Str, action: Action) -> Viewer {
-  claim if succeeds {
-    state.helpers.row((result.reader.owner, caller.id)) == result.role
+spec fn Viewer.stands_for(self, state: State, party: Str, member: Str) -> Bool {
+  @reader.owner == party and @id == member and state.helpers.row((party, member)) == @role
+}
+
+spec fn is_permitted(state: State, party: Str, member: Str, action: Action) -> Bool {
+  role = state.helpers.row((party, member)) else return false
+  match action {
+    :see_party => true
+    :plan => role is :host or role is :relative
+    :manage => role is :host
   }
+}
+
+pub fn viewer_for(state: State, caller: http.SignedIn<Text>, party: Str, action: Action) -> Viewer {
+  claim succeeds == is_permitted(state, party, caller.id, action)
+  claim if succeeds { result.stands_for(state, party, caller.id) }
 
   role = permitted_role(state, party, caller.id, action)
   Viewer { reader: private_rows.read_as(party), role, id: caller.id }
@@ -36,9 +48,8 @@ pub fn viewer_for(state: State, caller: http.SignedIn<Text>, party: Str, action:
 
 // The same, for whoever a change is made for.
 pub fn writer_for(state: State, tx: Tx, party: Str, action: Action) -> Viewer {
-  claim if succeeds {
-    state.helpers.row((result.reader.owner, tx.user_id)) == result.role
-  }
+  claim succeeds == is_permitted(state, party, tx.user_id, action)
+  claim if succeeds { result.stands_for(state, party, tx.user_id) }
 
   role = permitted_role(state, party, tx.user_id, action)
   Viewer { reader: private_rows.read_as(party), role, id: tx.user_id }

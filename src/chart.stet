@@ -5,6 +5,7 @@
 import error
 import json { Json }
 import server/store
+import ./changes
 import ./names { Name }
 import ./trail { Trail }
 
@@ -76,6 +77,8 @@ pub type Chart {
         and (adult.is_seated or not child.is_seated)
     }
   }
+  claim every method { changes.keeps_pinned_in_place(old self, self) }
+  claim every method except [set_card] { changes.keeps_replies(old self, self) }
 
 pub Chart is store.Row
 pub Chart is Equal
@@ -154,6 +157,7 @@ pub type Company = alone | linked_to(GuestId) | child_of(GuestId)
 
 pub fn Chart.add_guest(edit self, id: GuestId, take card: Card, company: Company) {
   require not @guests.has(id)
+  claim changes.keeps_arrangements(old self, self)
 
   if @guests.size >= max_guests {
     fail error.conflict("This party has too many guests.", code: "too_many")
@@ -191,6 +195,8 @@ fn Chart.find_adult(self, id: GuestId) -> read Guest {
 }
 
 pub fn Chart.set_card(edit self, id: GuestId, take card: Card) {
+  claim changes.moves_nobody(old self, self) and changes.keeps_arrangements(old self, self)
+
   _ = @find_guest(id)
   if card.reply is not :attending {
     for other, edit guest in @guests {
@@ -313,9 +319,10 @@ pub fn Chart.clear_adult(edit self, child: GuestId) {
 pub data Move { guest: GuestId, from: TableId?, to: TableId?, version: Int? = none }
 pub Move is Json { writes_null = true }
 
-// Moves change no reply or link, and leave pinned guests and other groups where they were.
+// Moves change no table, reply or link, and leave pinned guests and other groups where they were.
 pub spec fn moves_only_movers(before: Chart, after: Chart, moves: [Move]) -> Bool {
-  every id: GuestId { after.guests.has(id) == before.guests.has(id) }
+  identical(after.tables, before.tables)
+    and every id: GuestId { after.guests.has(id) == before.guests.has(id) }
     and every id, was in before.guests {
       after.guests.get(id) is some(now)
         and now == Guest { ..was, table: now.table, is_seated: now.is_seated, trail: now.trail }

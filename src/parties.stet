@@ -1,10 +1,8 @@
 // The routes for parties.
 import json { Json }
 import server/http { Created, Reply, Request, Response, SignedIn }
-import server/private_rows { Private }
 import server/verbs { Verbs }
 import ./access
-import ./chart { Chart }
 import ./names { Name }
 import ./state { database, Party, Role }
 
@@ -20,9 +18,7 @@ data PartyView is Json { id: Text, name: Text, role: Role }
 fn create(caller: SignedIn<Text>, request: Request, new: NewParty) -> Response {
   database.write(request, caller, (state, tx) => {
     id = tx.new_id()
-    state.parties.insert(id, Private(id, Party { name: new.name, creator: tx.user_id }))
-    state.helpers.insert((id, tx.user_id), :host)
-    state.save_chart(id, Chart())
+    state.add_party(id, Party { name: new.name, creator: tx.user_id })
     Created(PartyView { id, name: new.name, role: :host }).respond()
   })
 }

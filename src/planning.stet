@@ -9,7 +9,7 @@ import ./chart { Card, Chart, Company, GuestId, Rsvp, Seats, Table, TableId }
 import ./chart_view { ChartView, GuestView }
 import ./meals { MealCounts }
 import ./names { Name }
-import ./state { database }
+import ./state { database, State }
 
 pub fn add_routes(edit router: http.Router<Text>) {
   router.read("GET /parties/:party/chart", show_chart)
@@ -42,20 +42,45 @@ fn show_meals(caller: Caller, request: Request, party: Str) -> MealCounts {
   })
 }
 
-// Edits the party's chart in one change, if the caller may. Nothing is saved if `change` fails.
+// Edits the party's chart, if the caller may. Nothing is saved if `change` fails.
 fn edit_chart(
-  caller: Caller,
-  request: Request,
+  edit state: State,
+  edit tx: Tx,
   party: Str,
   action: Action,
   change: fn(edit Chart, edit Tx) -> Response fails error.Error,
 ) -> Response {
-  database.write(request, caller, (state, tx) => {
-    var edited = access.chart(state, access.writer_for(state, tx, party, action))
-    response = change(edit edited, edit tx)
-    state.save_chart(party, edited)
-    response
-  })
+  var edited = access.chart(state, access.writer_for(state, tx, party, action))
+  response = change(edit edited, edit tx)
+  state.save_chart(party, edited)
+  response
+}
+
+// These two each name their action inside the change, since that's all that a rule's proof sees.
+fn edit_as_relative(
+  caller: Caller,
+  request: Request,
+  party: Str,
+  change: fn(edit Chart, edit Tx) -> Response fails error.Error,
+) -> Response {
+  database.write(
+    request,
+    caller,
+    (state, tx) => edit_chart(edit state, edit tx, party, :plan, change),
+  )
+}
+
+fn edit_as_host(
+  caller: Caller,
+  request: Request,
+  party: Str,
+  change: fn(edit Chart, edit Tx) -> Response fails error.Error,
+) -> Response {
+  database.write(
+    request,
+    caller,
+    (state, tx) => edit_chart(edit state, edit tx, party, :manage, change),
+  )
 }
 
 // A host's edit of one guest, which replies with that guest.
@@ -66,7 +91,7 @@ fn edit_guest(
   id: Str,
   change: fn(edit Chart, GuestId) fails error.Error,
 ) -> Response {
-  edit_chart(caller, request, party, :manage, (chart, _) => {
+  edit_as_host(caller, request, party, (chart, _) => {
     change(edit chart, GuestId(id))
     http.json_of(200, GuestView(chart, GuestId(id)))
   })
@@ -76,7 +101,7 @@ data TableForm is Json { name: Name, seats: Seats }
 data SavedTable is Json { id: Text, name: Text, seats: Int }
 
 fn add_table(caller: Caller, request: Request, party: Str, form: TableForm) -> Response {
-  edit_chart(caller, request, party, :manage, (chart, tx) => {
+  edit_as_host(caller, request, party, (chart, tx) => {
     id = tx.new_id()
     chart.add_table(TableId(id), Table { name: form.name, seats: form.seats })
     Created(SavedTable { id, name: form.name, seats: form.seats }).respond()
@@ -90,7 +115,7 @@ fn change_table(
   id: Str,
   patch: http.Patch<TableForm>,
 ) -> Response {
-  edit_chart(caller, request, party, :manage, (chart, _) => {
+  edit_as_host(caller, request, party, (chart, _) => {
     at = error.found(TableId.of(id))
     current = chart.find_table(at)
     TableForm { name, seats } =
@@ -101,7 +126,7 @@ fn change_table(
 }
 
 fn remove_table(caller: Caller, request: Request, party: Str, id: Str) -> Response {
-  edit_chart(caller, request, party, :manage, (chart, _) => {
+  edit_as_host(caller, request, party, (chart, _) => {
     chart.remove_table(error.found(TableId.of(id)))
     http.empty(204)
   })
@@ -123,7 +148,7 @@ fn add_guest(caller: Caller, request: Request, party: Str, new: NewGuest) -> Res
     (some(_), some(_)) => fail error.bad_request("Send linked_to or adult, but not both.")
   }
 
-  edit_chart(caller, request, party, :plan, (chart, tx) => {
+  edit_as_relative(caller, request, party, (chart, tx) => {
     id = GuestId(tx.new_id())
     chart.add_guest(id, Card { name: new.name, reply: new.reply, meal: new.meal }, company)
     Created(GuestView(chart, id)).respond()
@@ -137,7 +162,7 @@ fn change_card(
   id: Str,
   patch: http.Patch<Card>,
 ) -> Response {
-  edit_chart(caller, request, party, :plan, (chart, _) => {
+  edit_as_relative(caller, request, party, (chart, _) => {
     guest = GuestId(id)
     chart.set_card(guest, patch.applied_to(chart.find_guest(guest).card))
     http.json_of(200, GuestView(chart, guest))

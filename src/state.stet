@@ -2,6 +2,7 @@
 import server/private_rows { Private }
 import server/saved_state { Tx }
 import server/store
+import ./changes
 import ./chart { Chart, Move }
 import ./names { Name }
 import ./wish { Wish }
@@ -70,6 +71,17 @@ pub type State {
 pub State is store.Tables
 
 pub const database = saved_state.Database<State>.new()
+
+pub spec fn State.saved_chart(self, party: Str) -> Chart? {
+  stored = try @charts.row(party)
+  stored.read(private_rows.read_as(stored.owner))
+}
+
+pub fn State.add_party(edit self, id: Str, take party: Party) {
+  @helpers.insert((id, party.creator), :host)
+  @parties.insert(id, Private(id, party))
+  @charts.insert(id, Private(id, Chart()))
+}
 
 pub fn State.save_chart(edit self, party: Str, take chart: Chart) {
   @charts.put(party, Private(party, chart))
@@ -171,5 +183,34 @@ pub State is saved_state.Stored {
       few_parties,
       message: "You have too many parties.",
     )
+
+    // These are proved of every route and job, so they needn't run. What's true of every chart,
+    // such as that only attending guests have seats, is claimed of the type in chart.stet.
+    if not tx.skips_proof {
+      // A pinned guest never changes tables.
+      proved require every party: Text {
+        if before.saved_chart(party) is some(was) and after.saved_chart(party) is some(now) {
+          changes.keeps_pinned_in_place(was, now)
+        }
+      }
+
+      // A change that moves anyone changes no reply, so it can't reseat a guest who has declined.
+      proved require every party: Text {
+        if before.saved_chart(party) is some(was) and after.saved_chart(party) is some(now) {
+          changes.moves_nobody(was, now) or changes.keeps_replies(was, now)
+        }
+      }
+
+      // Only a party's hosts and relatives change its chart, and only hosts arrange it.
+      proved require every party: Text {
+        if before.saved_chart(party) is some(was) and after.saved_chart(party) is some(now) {
+          match before.helpers.row((party, tx.user_id)) {
+            some(:host) => true
+            some(:relative) => changes.keeps_arrangements(was, now)
+            some(:caterer) | none => identical(was, now)
+          }
+        }
+      }
+    }
   }
 }
