@@ -106,6 +106,8 @@ pub fn dispute(state: State, viewer: Viewer, id: Str) -> Dispute {
 
 // The disputes that the viewer may see, with their ids, oldest first.
 pub fn disputes(state: State, viewer: Viewer) -> List<(Text, Dispute)> {
+  claim every listed in result { state.saved_dispute(viewer.party_id(), listed.0) == listed.1 }
+
   rows = state.disputes.all().under(viewer.party_id()).to_list()
   rows.filter_map((((_, id), stored)) => (copy id, try read_dispute(viewer, stored)))
 }

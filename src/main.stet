@@ -12,15 +12,23 @@ import server/private_rows
 import server/saved_state
 import ./access
 import ./accounts
+import ./chart
 import ./helpers
 import ./moves
 import ./parties
 import ./planning
+import ./repair
 import ./state { database }
 import ./wishes
 
 // A party's private rows can only be read for one of its helpers, through access.stet.
 claim never uses private_rows.read_as except [access.viewer_for, access.writer_for]
+
+// Moves are made only by a merge, by a host's verdict, or on a copy of the chart to try a repair.
+claim never uses chart.Chart.make_moves except [moves.save_merge, moves.settle, repair.try_out]
+
+// A guest's reply changes only by the route for it.
+claim never uses chart.Chart.set_card except [planning.change_card]
 
 fn add_routes(edit router: http.Router<Text>) {
   accounts.add_routes(edit router)

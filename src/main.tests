@@ -258,6 +258,35 @@ test "a dispute can't be accepted for a guest who has since declined or been pin
   })
 }
 
+test "a verdict that races a decline never seats the guest, or undoes their reply" with scenarios {
+  is_named = each(true, false)
+  with_server(() => {
+    family = Family()
+    (left, right) = (family.add_table("Left", 2), family.add_table("Right", 2))
+    (ann, bo) = (family.add_guest_at("Ann", left), family.add_guest("Bo"))
+    expect family.host.put(family.at("guests/{bo}/link"), field("guest", ann)).status() == 200
+    dispute = family.move(family.uncle, ann, none, right).text_at("dispute")
+    decliner = if is_named { ann } else { bo }
+    (ruling, _) = simulate(
+      only: [],
+      () => tasks.all(
+        () => family.host.post(
+          family.at("disputes/{dispute}/verdict"),
+          field("verdict", "accepted"),
+        ),
+        () => family.reply(decliner, "declined"),
+      ),
+    )
+
+    is_moved = ruling.status() == 204
+    expect is_moved or (is_named and ruling.text_at("error") == "not_attending")
+    chart = family.chart()
+    expect chart.text_at("not_attending.0.id") == decliner
+    expect chart.int_at("tables.0.guests.size") == Int(not is_moved)
+    expect chart.int_at("tables.1.guests.size") == Int(is_moved)
+  })
+}
+
 test "a move from before a guest left and came back is left to a host" with scenarios {
   with_server(() => {
     family = Family()

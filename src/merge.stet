@@ -11,7 +11,7 @@ pub type Outcome =
   | disputed      // One of the guests may have been moved or linked since, so a host decides.
 
 // The move's guest is where its sender saw them, and can't have been moved or linked since.
-pub spec fn is_up_to_date(chart: Chart, move: Move) -> Bool {
+spec fn is_up_to_date(chart: Chart, move: Move) -> Bool {
   chart.guests.get(move.guest) is some(guest)
     and guest.table == move.from
     and if move.version is some(version) {
@@ -21,15 +21,27 @@ pub spec fn is_up_to_date(chart: Chart, move: Move) -> Bool {
     }
 }
 
-pub spec fn are_made(chart: Chart, moves: [Move]) -> Bool {
+spec fn are_made(chart: Chart, moves: [Move]) -> Bool {
   every move in moves {
     chart.guests.get(move.guest) is some(guest) and guest.table == move.to
   }
 }
 
-pub spec fn are_allowed(chart: Chart, moves: [Move]) -> Bool {
+spec fn are_allowed(chart: Chart, moves: [Move]) -> Bool {
   every move in moves { chart.guests.get(move.guest)?.card.reply == :attending }
     and charts.can_place(chart, moves)
+}
+
+// The moves were allowed, and `after` is the chart with those made and no others.
+pub spec fn makes(before: Chart, after: Chart, moves: [Move]) -> Bool {
+  are_allowed(before, moves)
+    and are_made(after, moves)
+    and charts.moves_only_movers(before, after, moves)
+}
+
+pub spec fn outcome_of(chart: Chart, moves: [Move]) -> Outcome {
+  if are_made(chart, moves) { return :already_done }
+  if moves.all(move => is_up_to_date(chart, move)) { :applied } else { :disputed }
 }
 
 pub fn merge(edit chart: Chart, moves: [Move]) -> Outcome {
@@ -37,16 +49,7 @@ pub fn merge(edit chart: Chart, moves: [Move]) -> Outcome {
 
   // Moves are refused only for a reply, a pin, a split group, or a guest or a table that's gone.
   claim succeeds == are_allowed(old chart, moves)
-  claim if succeeds {
-    result
-      == if are_made(old chart, moves) {
-        :already_done
-      } else if every move in moves { is_up_to_date(old chart, move) } {
-        :applied
-      } else {
-        :disputed
-      }
-  }
+  claim if succeeds { result == outcome_of(old chart, moves) }
 
   // Either every move is made, or the chart doesn't change.
   claim if succeeds and result is :applied {

@@ -36,17 +36,42 @@ fn submit(caller: SignedIn<Text>, request: Request, party: Str, sent: Submission
 
   database.write(request, caller, (state, tx) => {
     viewer = access.writer_for(state, tx, party, :plan)
-    var chart = access.chart(state, viewer)
-    outcome = merge.merge(edit chart, moves)
-    guests = moves.map(move => GuestView(chart, move.guest))
-    if outcome is :disputed {
-      dispute = open_dispute(edit state, edit tx, viewer, moves)
-      return http.json_of(202, Receipt { outcome, dispute, guests })
-    }
-
-    if outcome is :applied { state.save_chart(party, chart) }
-    http.json_of(200, Receipt { outcome, dispute: none, guests })
+    receipt = save_merge(edit state, edit tx, viewer, moves)
+    http.json_of(if receipt.outcome is :disputed { 202 } else { 200 }, receipt)
   })
+}
+
+fn save_merge(edit state: State, edit tx: Tx, viewer: Viewer, moves: [Move]) -> Receipt {
+  // What's saved is the merge of these moves into the saved chart, and the receipt says how it
+  // went.
+  claim if succeeds {
+    (old state).saved_chart(viewer.party_id()) is some(was)
+      and state.saved_chart(viewer.party_id()) is some(now)
+      and result.outcome == merge.outcome_of(was, moves)
+      and if result.outcome is :applied {
+        merge.makes(was, now, moves)
+      } else {
+        identical(was, now)
+      }
+  }
+
+  // Disputed moves are kept for a host.
+  claim if succeeds and result.outcome is :disputed {
+    result.dispute is some(id)
+      and state.saved_dispute(viewer.party_id(), id) is some(kept)
+      and kept.moves == moves
+      and kept.verdict is none
+  }
+
+  var chart = access.chart(state, viewer)
+  outcome = merge.merge(edit chart, moves)
+  guests = moves.map(move => GuestView(chart, move.guest))
+  if outcome is :disputed {
+    return Receipt { outcome, dispute: open_dispute(edit state, edit tx, viewer, moves), guests }
+  }
+
+  if outcome is :applied { state.save_chart(viewer.party_id(), chart) }
+  Receipt { outcome, dispute: none, guests }
 }
 
 fn suggest_repairs(caller: SignedIn<Text>, request: Request, party: Str, id: Str) -> Suggestions {
@@ -58,6 +83,13 @@ fn suggest_repairs(caller: SignedIn<Text>, request: Request, party: Str, id: Str
 
 // Returns the dispute's id. Sending the same moves again doesn't open a second one.
 fn open_dispute(edit state: State, edit tx: Tx, viewer: Viewer, moves: [Move]) -> Text {
+  claim identical(state.charts, (old state).charts)
+  claim state.saved_dispute(viewer.party_id(), result) == Dispute { author: viewer.id, moves }
+  claim every key: (Text, Text) {
+    state.disputes.row(key) == (old state).disputes.row(key)
+      or (key == viewer.key(result) and (old state).disputes.row(key) is none)
+  }
+
   dispute = Dispute { author: viewer.id, moves }
   for (id, earlier) in access.disputes(state, viewer) {
     if earlier == dispute { return id }

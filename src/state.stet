@@ -4,6 +4,7 @@ import server/saved_state { Tx }
 import server/store
 import ./changes
 import ./chart { Chart, Move }
+import ./merge
 import ./names { Name }
 import ./wish { Wish }
 
@@ -77,6 +78,11 @@ pub spec fn State.saved_chart(self, party: Str) -> Chart? {
   stored.read(private_rows.read_as(stored.owner))
 }
 
+pub spec fn State.saved_dispute(self, party: Str, id: Str) -> Dispute? {
+  stored = try @disputes.row((party, id))
+  stored.read(private_rows.read_as(stored.owner))
+}
+
 pub fn State.add_party(edit self, id: Str, take party: Party) {
   @helpers.insert((id, party.creator), :host)
   @parties.insert(id, Private(id, party))
@@ -121,10 +127,36 @@ fn State.has_host(self, party: Str) -> Bool { @helpers.count_by(it => it.host_of
 
 // Deletes what a closed account leaves behind, including each party that had no other host.
 pub fn State.remove_member(edit self, edit tx: Tx, _member_id: Str) {
+  claim every key: (Text, Text) {
+    @disputes.row(key) is none or @disputes.row(key) == (old @disputes).row(key)
+  }
+
   for (party, member) in @helpers.all_with_key(it => it.member, tx.user_id).keys() {
     @remove_helper(party, member)
     if not @has_host(party) { @remove_party(party) }
   }
+}
+
+// `dispute` is what a change by this member saves under that id.
+spec fn is_opened_or_settled(
+  before: State,
+  after: State,
+  party: Str,
+  id: Str,
+  dispute: Dispute,
+  member: Str,
+) -> Bool {
+  (was, now) = (before.saved_chart(party), after.saved_chart(party))
+  earlier = before.saved_dispute(party, id)
+  verdict = dispute.verdict else return earlier is none and identical(was, now)
+  before.helpers.row((party, member)) == :host
+    and earlier == Dispute { ..dispute, verdict: none }
+    and match verdict {
+      :rejected => identical(was, now)
+      :accepted => was is some(old_chart)
+        and now is some(new_chart)
+        and merge.makes(old_chart, new_chart, dispute.moves)
+    }
 }
 
 pub State is saved_state.Stored {
@@ -208,6 +240,16 @@ pub State is saved_state.Stored {
             some(:host) => true
             some(:relative) => changes.keeps_arrangements(was, now)
             some(:caterer) | none => identical(was, now)
+          }
+        }
+      }
+
+      // A dispute gets one verdict, from a host, and its moves are made just when it's accepted.
+      proved require every party: Text {
+        every id: Text {
+          if after.saved_dispute(party, id) is some(dispute)
+              and before.saved_dispute(party, id) != dispute {
+            is_opened_or_settled(before, after, party, id, dispute, tx.user_id)
           }
         }
       }
