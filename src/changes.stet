@@ -1,6 +1,6 @@
 // Terms for what one change does to a party's chart. `State.rules` uses them to say what no route
-// may save. They don't call the chart's own helpers, so a slip there can't change a rule too.
-import ./chart { Chart }
+// may save.
+import ./chart { Chart, Guest, TableId }
 
 pub spec fn keeps_pinned_in_place(before: Chart, after: Chart) -> Bool {
   every id, was in before.guests {
@@ -27,5 +27,45 @@ pub spec fn keeps_arrangements(before: Chart, after: Chart) -> Bool {
       and now.is_pinned == was.is_pinned
       and now.group == was.group
       and now.adult == was.adult
+  }
+}
+
+// A guest's trail records each table that they leave, and forgets nothing. But a guest whose table
+// is deleted starts afresh as unplaced.
+pub spec fn records_moves(before: Chart, after: Chart) -> Bool {
+  every id, was in before.guests {
+    if after.guests.get(id) is some(now) {
+      now.trail.version >= was.trail.version
+        and if now.table != was.table {
+          now.trail.version > was.trail.version and now.trail.has_stayed(was.table)
+        }
+        and every at: TableId {
+          if was.trail.has_stayed(at) { now.trail.has_stayed(at) }
+        }
+        and if was.trail.was_unplaced and not now.trail.was_unplaced {
+          was.table is some(at) and not after.tables.has(at)
+        }
+    }
+  }
+}
+
+pub spec fn is_never_placed(guest: Guest) -> Bool {
+  guest.table is none and guest.trail.tables.is_empty()
+}
+
+// A guest's version goes up when anyone joins their group. Their stay ends too, unless the joiner
+// is new to the chart or has never had a table.
+pub spec fn records_links(before: Chart, after: Chart) -> Bool {
+  every id, was in before.guests {
+    every other, joiner in after.guests {
+      if after.guests.get(id) is some(now)
+          and joiner.group == now.group
+          and before.guests.get(other)?.group != was.group {
+        now.trail.version > was.trail.version
+          and if before.guests.has(other) and not is_never_placed(joiner) {
+            now.trail.has_stayed(was.table)
+          }
+      }
+    }
   }
 }

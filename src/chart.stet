@@ -79,6 +79,8 @@ pub type Chart {
   }
   claim every method { changes.keeps_pinned_in_place(old self, self) }
   claim every method except [set_card] { changes.keeps_replies(old self, self) }
+  claim every method { changes.records_moves(old self, self) }
+  claim every method { changes.records_links(old self, self) }
 
 pub Chart is store.Row
 pub Chart is Equal
@@ -242,7 +244,14 @@ pub fn Chart.link(edit self, id: GuestId, other: GuestId) {
     @guests.get(each) is some(now) and now.group == was.group and now.adult == was.adult
   }
 
+  spec placed = self
+  prove every each: GuestId { @guests.has(each) == (old @guests).has(each) }
+  prove changes.records_moves(old self, placed)
   if joining != joined { @join_groups(joining, joined, at) }
+  prove changes.records_links(placed, self)
+  prove changes.records_moves(placed, self)
+  prove changes.records_links(old self, self)
+  prove changes.records_moves(old self, self)
   prove @guests.get(id)?.group == joined and @guests.get(other)?.group == joined
   prove every guest: GuestId { @guests.get(guest)?.adult == (old @guests).get(guest)?.adult }
   @seat_waiting()
@@ -322,6 +331,7 @@ pub Move is Json { writes_null = true }
 // Moves change no table, reply or link, and leave pinned guests and other groups where they were.
 pub spec fn moves_only_movers(before: Chart, after: Chart, moves: [Move]) -> Bool {
   identical(after.tables, before.tables)
+    and changes.records_moves(before, after)
     and every id: GuestId { after.guests.has(id) == before.guests.has(id) }
     and every id, was in before.guests {
       after.guests.get(id) is some(now)
@@ -375,12 +385,13 @@ fn Chart.place_group(edit self, group: Int, to: TableId?) {
   claim identical(@tables, old @tables)
   claim every id: GuestId { @guests.has(id) == (old @guests).has(id) }
   claim every id, was in old @guests {
-    @guests.get(id)
-      == if succeeds and was.group == group and was.table != to {
-        Guest { ..was, table: to, is_seated: false, trail: was.trail.after_stay(was.table) }
-      } else {
-        was
-      }
+    @guests.get(id) is some(now)
+      and now
+        == if succeeds and was.group == group and was.table != to {
+          Guest { ..was, table: to, is_seated: false, trail: now.trail }
+        } else {
+          was
+        }
   }
 
   claim fails

@@ -2,8 +2,11 @@
 //
 // Each move says how its sender saw the guest, so a merge needs no old charts. Moves that are sent
 // together, such as the halves of a swap, are made together or not at all.
+part merge_history
+
 import error
-import ./chart as charts { Chart, Guest, Move }
+import ./changes
+import ./chart as charts { Chart, Guest, GuestId, Move }
 
 pub type Outcome =
   | applied

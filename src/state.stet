@@ -233,6 +233,13 @@ pub State is saved_state.Stored {
         }
       }
 
+      // Every move and link is recorded, so that a merge can tell which moves are older.
+      proved require every party: Text {
+        if before.saved_chart(party) is some(was) and after.saved_chart(party) is some(now) {
+          changes.records_moves(was, now) and changes.records_links(was, now)
+        }
+      }
+
       // Only a party's hosts and relatives change its chart, and only hosts arrange it.
       proved require every party: Text {
         if before.saved_chart(party) is some(was) and after.saved_chart(party) is some(now) {

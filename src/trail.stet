@@ -21,6 +21,13 @@ pub fn Trail.has_stayed(self, place: TableId?) -> Bool {
 }
 
 pub fn Trail.after_stay(take self, place: TableId?) -> Trail {
+  claim result.version > @version and result.has_stayed(place)
+  claim every at: TableId {
+    if @has_stayed(at) { result.has_stayed(at) }
+  }
+
+  claim result.was_unplaced == (@was_unplaced or place is none)
+
   var trail = self
   trail.version += 1
   match place {
