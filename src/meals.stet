@@ -12,25 +12,85 @@ pub data MealCounts is Json {
   total: Map<Text, Int>,
 }
 
-pub fn MealCounts.new(chart: Chart) -> MealCounts {
-  MealCounts {
-    tables: chart.tables.map((id, found) => TableMeals {
-      id,
-      name: found.name,
-      meals: tally(chart, guest => guest.sits_at(id)),
-    }),
-    unseated: tally(chart, guest => guest.is_attending() and not guest.is_seated),
-    total: tally(chart, guest => guest.is_attending()),
+// `counts` says how many of these guests want each meal, so it has one meal for each and none over.
+spec fn counts_meals_of(counts: Map<Text, Int>, eaters: [Guest]) -> Bool {
+  counts.values().sum() == eaters.size and every meal: Text {
+    (counts.get(meal) else 0) == eaters.count(guest => meal_of(guest) == meal)
   }
 }
 
+pub fn MealCounts.new(chart: Chart) -> MealCounts {
+  // Each attending guest is counted in the total, and at their seat or among the unseated.
+  claim counts_meals_of(
+    result.total,
+    chart.guests.values().filter(guest => guest.card.reply is :attending),
+  )
+  claim counts_meals_of(
+    result.unseated,
+    chart.guests.values().filter(guest => guest.card.reply is :attending and not guest.is_seated),
+  )
+  claim result.tables.map(shown => shown.id) == chart.tables.keys()
+  claim every shown in result.tables {
+    counts_meals_of(
+      shown.meals,
+      chart.guests.values().filter(guest => guest.is_seated and guest.table == shown.id),
+    )
+  }
+
+  // So nobody is cooked for twice, or left off both the tables and the unseated list.
+  claim result.tables.sum(shown => shown.meals.values().sum()) + result.unseated.values().sum()
+    == result.total.values().sum()
+
+  guests = chart.guests.values()
+  tables = chart.tables.keys().map(at => table_meals(chart, guests, at))
+  proof sitters_add_up(guests, tables)
+  MealCounts {
+    tables,
+    unseated: tally(guests.filter(guest => guest.is_attending() and not guest.is_seated)),
+    total: tally(guests.filter(guest => guest.is_attending())),
+  }
+}
+
+fn table_meals(chart: Chart, guests: [Guest], at: TableId) -> TableMeals {
+  claim result.id == at
+  claim counts_meals_of(result.meals, guests.filter(guest => guest.is_seated and guest.table == at))
+
+  TableMeals {
+    id: at,
+    name: chart.tables[at].name,
+    meals: tally(guests.filter(guest => guest.sits_at(at))),
+  }
+}
+
+proof fn sitters_add_up(guests: [Guest], tables: [TableMeals]) {
+  require every i in 0..tables.size {
+    every j in 0..i { tables[i].id != tables[j].id }
+  }
+
+  require every shown in tables {
+    shown.meals.values().sum() == guests.count(guest => guest.is_seated and guest.table == shown.id)
+  }
+
+  claim tables.sum(shown => shown.meals.values().sum())
+    == guests.count(guest => guest.is_seated and tables.any(shown => guest.table == shown.id))
+
+  if tables.size > 0 { sitters_add_up(guests, tables[..tables.size - 1]) }
+}
+
 // Several people type the meals in, so "Fish" and "fish " are counted as one.
-fn tally(chart: Chart, is_counted: fn(Guest) -> Bool) -> Map<Text, Int> {
+fn meal_of(guest: Guest) -> Text { unicode.lower(unicode.trim(guest.card.meal)) }
+
+fn tally(eaters: [Guest]) -> Map<Text, Int> {
+  claim counts_meals_of(result, eaters)
+
   var counts = Map<Text, Int>()
-  for _, guest in chart.guests {
-    if is_counted(guest) {
-      counts.increment(unicode.lower(unicode.trim(guest.card.meal)))
+  for done, guest in eaters {
+    invariant counts.values().sum() == done
+    invariant every meal: Text {
+      (counts.get(meal) else 0) == eaters[..done].count(eater => meal_of(eater) == meal)
     }
+
+    counts.increment(meal_of(guest))
   }
 
   counts
