@@ -381,6 +381,47 @@ test "the caterer and strangers can't tell that there's a wish" with scenarios {
   })
 }
 
+// Repairs may weigh the wish, so no table overflows here, and there are none to suggest.
+test "a relative can't tell that someone else has a wish, even one that clashes with theirs"
+    with scenarios {
+  set_time_limit(5m)
+  two_worlds.run(with_server, worlds => {
+    family = Family()
+    round = family.add_table("Round", 3)
+    (ann, bo) = (family.add_guest_at("Ann", round), family.add_guest_at("Bo", round))
+    secret = worlds.secretly(
+      owner: family.aunt,
+      outsiders: [family.uncle],
+      () => family.wish(family.aunt, ann, "apart", bo, "They haven't spoken since the wedding."),
+    )
+
+    for kind in ["together", "apart"] {
+      expect family.wish(family.uncle, ann, kind, bo).status() == 201
+    }
+
+    expect family.uncle.delete(family.at("wishes/{secret.text_at("id")}")).status() == 404
+    expect family.move(family.uncle, ann, round, none).status() == 200
+    expect family.move(family.uncle, ann, none, round).status() == 202
+  })
+}
+
+test "repairs don't tell a relative who made a wish, or why" with scenarios {
+  set_time_limit(5m)
+  two_worlds.run(with_server, worlds => {
+    family = Family()
+    (round, _) = (family.add_table("Round", 1), family.add_table("Spare", 1))
+    (ann, bo) = (family.add_guest_at("Ann", round), family.add_guest_at("Bo", round))
+    _ = worlds.secretly_either(
+      owner: family.host,
+      outsiders: [family.uncle],
+      () => family.wish(family.aunt, ann, "together", bo, "They're engaged."),
+      () => family.wish(family.host, ann, "together", bo, "Bo needs help to eat."),
+    )
+
+    expect family.uncle.get(family.at("tables/{round}/repairs")).int_at("repairs.size") > 0
+  })
+}
+
 test "the caterer gets meal counts by table, with no names" with scenarios {
   with_server(() => {
     family = Family()
