@@ -125,18 +125,36 @@ fn read_wish(viewer: Viewer, stored: Private<Wish>) -> Wish? {
 }
 
 pub fn wish(state: State, viewer: Viewer, id: Str) -> Wish {
-  error.found(read_wish(viewer, error.found(state.wishes.get(viewer.key(id)))))
+  error.found(read_wish(viewer, error.found(state.find_wish(viewer.key(id)))))
+}
+
+pub spec fn shown_wish(state: State, viewer: Viewer, id: Str) -> Wish? {
+  read_wish(viewer, try state.find_wish(viewer.key(id)))
 }
 
 // The wishes that the viewer may see, with their ids, oldest first.
 pub fn wishes(state: State, viewer: Viewer) -> List<(Text, Wish)> {
-  rows = state.wishes.all().under(viewer.party_id()).to_list()
+  claim every listed in result { shown_wish(state, viewer, listed.0) == listed.1 }
+  claim every id: Text {
+    if shown_wish(state, viewer, id) is some(shown) { result.has((id, shown)) }
+  }
+
+  claim result.strictly_sorted((one, other) => one.0 < other.0)
+
+  rows = state.wishes_at(viewer.party_id())
+  prove rows.strictly_sorted((one, other) => one.0.1 < other.0.1)
   rows.filter_map((((_, id), stored)) => (copy id, try read_wish(viewer, stored)))
 }
 
 // Repairs weigh everyone's wishes, but name only those that the viewer may see.
 pub fn repairs(state: State, viewer: Viewer, at: TableId) -> Suggestions {
-  rows = state.wishes.all().under(viewer.party_id()).to_list()
+  claim if succeeds {
+    every suggested in result.repairs {
+      every id in suggested.broken_wishes { shown_wish(state, viewer, id) is not none }
+    }
+  }
+
+  rows = state.wishes_at(viewer.party_id())
   all_wishes =
     rows.filter_map((((_, id), stored)) => (copy id, copy (try stored.read(viewer.reader))))
   var suggestions = repair.suggest(chart(state, viewer), all_wishes, at)

@@ -4,9 +4,10 @@ import error
 import json { Json }
 import sha256
 import server/http { Created, Reply, Request, Response, SignedIn }
+import server/members { Members }
 import server/verbs { Verbs }
 import ./access
-import ./state { database, Invitation, Role }
+import ./state { database, Invitation, Role, State }
 
 pub fn add_routes(edit router: http.Router<Text>) {
   router.write("POST /parties/:party/invitations", invite)
@@ -65,24 +66,26 @@ fn accept_invitation(caller: SignedIn<Text>, request: Request, party: Str, sent:
   })
 }
 
-data HelperView is Json { id: Text, name: Text, role: Role }
-data Helpers is Json { helpers: List<HelperView> }
+pub data HelperView is Json { id: Text, name: Text, role: Role }
+pub data Helpers is Json { helpers: List<HelperView> }
 
 fn list(caller: SignedIn<Text>, request: Request, party: Str) -> Helpers {
   accounts = database.members()
-  database.read(request, state => {
-    _ = access.viewer_for(state, caller, party, :see_party)
+  database.read(request, state => list_reply(state, accounts, caller, party))
+}
 
-    // An account that has just been closed may still have its row here, and is left out.
-    rows = state.helpers.all().under(party).to_list()
-    Helpers {
-      helpers: rows.filter_map((((_, id), role)) => HelperView {
-        id,
-        name: (try accounts.get(id)).name,
-        role,
-      }),
-    }
-  })
+pub fn list_reply(state: State, accounts: Members, caller: SignedIn<Text>, party: Str) -> Helpers {
+  _ = access.viewer_for(state, caller, party, :see_party)
+
+  // An account that has just been closed may still have its row here, and is left out.
+  rows = state.helpers.all().under(party).to_list()
+  Helpers {
+    helpers: rows.filter_map((((_, id), role)) => HelperView {
+      id,
+      name: (try accounts.get(id)).name,
+      role,
+    }),
+  }
 }
 
 fn set_role(

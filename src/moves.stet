@@ -6,7 +6,7 @@ import server/private_rows { Private }
 import server/saved_state { Tx }
 import server/verbs { Verbs }
 import ./access { Viewer }
-import ./chart as charts { GuestId, Move, TableId }
+import ./chart as charts { Chart, GuestId, Move, TableId }
 import ./chart_view { GuestView }
 import ./merge { Outcome }
 import ./repair { Suggestions }
@@ -75,10 +75,12 @@ fn save_merge(edit state: State, edit tx: Tx, viewer: Viewer, moves: [Move]) -> 
 }
 
 fn suggest_repairs(caller: SignedIn<Text>, request: Request, party: Str, id: Str) -> Suggestions {
-  database.read(request, state => {
-    viewer = access.viewer_for(state, caller, party, :plan)
-    access.repairs(state, viewer, error.found(TableId.of(id)))
-  })
+  database.read(request, state => repairs_reply(state, caller, party, id))
+}
+
+pub fn repairs_reply(state: State, caller: SignedIn<Text>, party: Str, id: Str) -> Suggestions {
+  viewer = access.viewer_for(state, caller, party, :plan)
+  access.repairs(state, viewer, error.found(TableId.of(id)))
 }
 
 // Returns the dispute's id. Sending the same moves again doesn't open a second one.
@@ -101,29 +103,33 @@ fn open_dispute(edit state: State, edit tx: Tx, viewer: Viewer, moves: [Move]) -
 }
 
 // `now` is the guest's table today.
-data DisputedMove { guest: GuestId, from: TableId?, to: TableId?, now: TableId? }
-DisputedMove is Json { writes_null = true }
+pub data DisputedMove { guest: GuestId, from: TableId?, to: TableId?, now: TableId? }
+pub DisputedMove is Json { writes_null = true }
 
-data DisputeView { id: Text, author: Text, moves: List<DisputedMove>, verdict: Verdict? }
-DisputeView is Json { writes_null = true }
+pub data DisputeView { id: Text, author: Text, moves: List<DisputedMove>, verdict: Verdict? }
+pub DisputeView is Json { writes_null = true }
 
-data Disputes is Json { disputes: List<DisputeView> }
+pub data Disputes is Json { disputes: List<DisputeView> }
 
 fn list_disputes(caller: SignedIn<Text>, request: Request, party: Str) -> Disputes {
-  database.read(request, state => {
-    viewer = access.viewer_for(state, caller, party, :plan)
-    chart = access.chart(state, viewer)
-    disputes = access.disputes(state, viewer).map(((id, dispute)) => {
-      moves = dispute.moves.map(move => {
-        now = chart.guests.get(move.guest)?.table
-        DisputedMove { guest: move.guest, from: move.from, to: move.to, now }
-      })
+  database.read(request, state => disputes_reply(state, caller, party))
+}
 
-      DisputeView { id, author: dispute.author, moves, verdict: dispute.verdict }
-    })
+pub fn disputes_reply(state: State, caller: SignedIn<Text>, party: Str) -> Disputes {
+  viewer = access.viewer_for(state, caller, party, :plan)
+  chart = access.chart(state, viewer)
+  Disputes {
+    disputes: access.disputes(state, viewer).map(((id, found)) => DisputeView(chart, id, found)),
+  }
+}
 
-    Disputes { disputes }
+fn DisputeView.new(chart: Chart, id: Str, dispute: Dispute) -> DisputeView {
+  moves = dispute.moves.map(move => {
+    now = chart.guests.get(move.guest)?.table
+    DisputedMove { guest: move.guest, from: move.from, to: move.to, now }
   })
+
+  DisputeView { id, author: dispute.author, moves, verdict: dispute.verdict }
 }
 
 data Ruling is Json { verdict: Verdict }

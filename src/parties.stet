@@ -4,7 +4,7 @@ import server/http { Created, Reply, Request, Response, SignedIn }
 import server/verbs { Verbs }
 import ./access
 import ./names { Name }
-import ./state { database, Party, Role }
+import ./state { database, Party, Role, State }
 
 pub fn add_routes(edit router: http.Router<Text>) {
   router.write("POST /parties", create)
@@ -13,7 +13,7 @@ pub fn add_routes(edit router: http.Router<Text>) {
 }
 
 data NewParty is Json { name: Name }
-data PartyView is Json { id: Text, name: Text, role: Role }
+pub data PartyView is Json { id: Text, name: Text, role: Role }
 
 fn create(caller: SignedIn<Text>, request: Request, new: NewParty) -> Response {
   database.write(request, caller, (state, tx) => {
@@ -24,18 +24,21 @@ fn create(caller: SignedIn<Text>, request: Request, new: NewParty) -> Response {
 }
 
 data Cursor is http.Query { from: Text = "" }
-data PartyPage is Json { parties: List<PartyView>, next: Text? }
+pub data PartyPage is Json { parties: List<PartyView>, next: Text? }
 
 fn list(caller: SignedIn<Text>, request: Request, cursor: Cursor) -> PartyPage {
-  database.read(request, state => {
-    rows = state.helpers.all_with_key(it => it.member, caller.id)
-    page = rows.page(cursor.from, 50, ((id, _), role) => {
-      viewer = access.viewer_for(state, caller, id, :see_party)
-      PartyView { id, name: access.party(state, viewer).name, role }
-    })
+  database.read(request, state => list_reply(state, caller, cursor.from))
+}
 
-    PartyPage { parties: page.items, next: page.next }
+pub fn list_reply(state: State, caller: SignedIn<Text>, from: Str) -> PartyPage {
+  rows = state.helpers.all_with_key(it => it.member, caller.id)
+  page = rows.page(from, 50, ((id, _), role) => (copy id, role))
+  parties = page.items.map(((id, role)) => {
+    viewer = access.viewer_for(state, caller, id, :see_party)
+    PartyView { id, name: access.party(state, viewer).name, role }
   })
+
+  PartyPage { parties, next: page.next }
 }
 
 fn delete(caller: SignedIn<Text>, request: Request, party: Str) -> Response {

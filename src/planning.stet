@@ -28,18 +28,22 @@ pub fn add_routes(edit router: http.Router<Text>) {
   router.write("DELETE /parties/:party/guests/:id/adult", clear_adult)
 }
 
-type Caller = SignedIn<Text>
+pub type Caller = SignedIn<Text>
 
 fn show_chart(caller: Caller, request: Request, party: Str) -> ChartView {
-  database.read(request, state => {
-    ChartView(access.chart(state, access.viewer_for(state, caller, party, :plan)))
-  })
+  database.read(request, state => chart_reply(state, caller, party))
+}
+
+pub fn chart_reply(state: State, caller: Caller, party: Str) -> ChartView {
+  ChartView(access.chart(state, access.viewer_for(state, caller, party, :plan)))
 }
 
 fn show_meals(caller: Caller, request: Request, party: Str) -> MealCounts {
-  database.read(request, state => {
-    access.meal_counts(state, access.viewer_for(state, caller, party, :see_party))
-  })
+  database.read(request, state => meals_reply(state, caller, party))
+}
+
+pub fn meals_reply(state: State, caller: Caller, party: Str) -> MealCounts {
+  access.meal_counts(state, access.viewer_for(state, caller, party, :see_party))
 }
 
 // Edits the party's chart, if the caller may. Nothing is saved if `change` fails.

@@ -66,7 +66,9 @@ pub type State {
   pub charts: store.Table<Text, Private<Chart>> = store.Table(),
   pub disputes: store.Table<(Text, Text), Private<Dispute>, store.InMemory, DisputeIndexes> =
     store.Table(),
-  pub wishes: store.Table<(Text, Text), Private<Wish>, store.InMemory, WishIndexes> = store.Table(),
+  // This is private so that its keys and its size can't be seen either. main.stet lists its
+  // readers.
+  wishes: store.Table<(Text, Text), Private<Wish>, store.InMemory, WishIndexes> = store.Table(),
 }
 
 pub State is store.Tables
@@ -80,6 +82,11 @@ pub spec fn State.saved_chart(self, party: Str) -> Chart? {
 
 pub spec fn State.saved_dispute(self, party: Str, id: Str) -> Dispute? {
   stored = try @disputes.row((party, id))
+  stored.read(private_rows.read_as(stored.owner))
+}
+
+pub spec fn State.saved_wish(self, key: (Text, Text)) -> Wish? {
+  stored = try @wishes.row(key)
   stored.read(private_rows.read_as(stored.owner))
 }
 
@@ -112,6 +119,19 @@ pub fn State.remove_helper(edit self, party: Str, member: Str) {
     @disputes.remove(key)
   }
 }
+
+// A party's wishes, oldest first.
+pub fn State.wishes_at(self, party: Str) -> List<((Text, Text), Private<Wish>)> {
+  @wishes.all().under(party).to_list()
+}
+
+pub fn State.find_wish(self, key: (Text, Text)) -> Private<Wish>? { @wishes.get(key) }
+
+pub fn State.add_wish(edit self, key: (Text, Text), take wish: Wish) {
+  @wishes.insert(key, Private(key.0, wish))
+}
+
+pub fn State.remove_wish(edit self, key: (Text, Text)) { @wishes.remove(key) }
 
 pub fn State.remove_wishes_about(edit self, party: Str, guest: Str) {
   for key in @wishes.all_with_key(it => it.guest, (party, guest)).keys() { @wishes.remove(key) }

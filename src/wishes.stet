@@ -2,12 +2,12 @@
 import error
 import json { Json }
 import server/http { Created, Reply, Request, Response, SignedIn }
-import server/private_rows { Private }
+import server/saved_state { Tx }
 import server/verbs { Verbs }
 import ./access
 import ./chart as charts { Chart, GuestId }
 import ./wish as wishing { Clash, Kind, Note, Standing, Wish }
-import ./state { database }
+import ./state { database, State }
 
 pub fn add_routes(edit router: http.Router<Text>) {
   router.write("POST /parties/:party/wishes", add)
@@ -15,7 +15,7 @@ pub fn add_routes(edit router: http.Router<Text>) {
   router.write("DELETE /parties/:party/wishes/:id", remove)
 }
 
-data WishView is Json {
+pub data WishView is Json {
   id: Text,
   author: Text,
   kind: Kind,
@@ -46,29 +46,36 @@ fn add(caller: SignedIn<Text>, request: Request, party: Str, new: NewWish) -> Re
 
     id = tx.new_id()
     wish = Wish { author: viewer.id, kind, first, second, note }
-    state.wishes.insert(viewer.key(id), Private(party, wish))
+    state.add_wish(viewer.key(id), wish)
     Created(WishView(chart, id, wish)).respond()
   })
 }
 
-data Wishes is Json { wishes: List<WishView>, clashes: List<Clash> }
+pub data Wishes is Json { wishes: List<WishView>, clashes: List<Clash> }
+
+fn Wishes.new(chart: Chart, wishes: [(Text, Wish)]) -> Wishes {
+  Wishes {
+    wishes: wishes.map(((id, wish)) => WishView(chart, id, wish)),
+    clashes: wishing.clashes(chart, wishes),
+  }
+}
 
 fn list(caller: SignedIn<Text>, request: Request, party: Str) -> Wishes {
-  database.read(request, state => {
-    viewer = access.viewer_for(state, caller, party, :plan)
-    (chart, wishes) = (access.chart(state, viewer), access.wishes(state, viewer))
-    Wishes {
-      wishes: wishes.map(((id, wish)) => WishView(chart, id, wish)),
-      clashes: wishing.clashes(chart, wishes),
-    }
-  })
+  database.read(request, state => list_reply(state, caller, party))
+}
+
+pub fn list_reply(state: State, caller: SignedIn<Text>, party: Str) -> Wishes {
+  viewer = access.viewer_for(state, caller, party, :plan)
+  Wishes(access.chart(state, viewer), access.wishes(state, viewer))
 }
 
 fn remove(caller: SignedIn<Text>, request: Request, party: Str, id: Str) -> Response {
-  database.write(request, caller, (state, tx) => {
-    viewer = access.writer_for(state, tx, party, :plan)
-    _ = access.wish(state, viewer, id)
-    state.wishes.remove(viewer.key(id))
-    http.empty(204)
-  })
+  database.write(request, caller, (state, tx) => remove_reply(edit state, tx, party, id))
+}
+
+pub fn remove_reply(edit state: State, tx: Tx, party: Str, id: Str) -> Response {
+  viewer = access.writer_for(state, tx, party, :plan)
+  _ = access.wish(state, viewer, id)
+  state.remove_wish(viewer.key(id))
+  http.empty(204)
 }
