@@ -87,8 +87,6 @@ pub fn chart(state: State, viewer: Viewer) -> Chart {
 
 // The part of the chart that every helper may see.
 pub fn meal_counts(state: State, viewer: Viewer) -> MealCounts {
-  claim state.saved_chart(viewer.party_id()) is some(saved) and identical(result, MealCounts(saved))
-
   MealCounts(stored_chart(state, viewer))
 }
 

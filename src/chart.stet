@@ -79,6 +79,9 @@ pub type Chart {
   }
   claim every method { changes.keeps_pinned_in_place(old self, self) }
   claim every method except [set_card] { changes.keeps_replies(old self, self) }
+  claim every method except [make_moves, place_group, link, set_adult, remove_table] {
+    changes.moves_nobody(old self, self)
+  }
   claim every method { changes.records_moves(old self, self) }
   claim every method { changes.records_links(old self, self) }
 
@@ -136,6 +139,12 @@ pub fn Chart.set_table(edit self, id: TableId, take new: Table) {
 
   for sitter, _ in sitters { @seat_group_of(sitter) }
   @seat_waiting()
+
+  // Only seats have changed, which is all that the claims on every method need.
+  prove every other: GuestId { @guests.has(other) == (old @guests).has(other) }
+  prove every other, was in old @guests {
+    @guests.get(other) is some(now) and now == Guest { ..was, is_seated: now.is_seated }
+  }
 }
 
 pub fn Chart.remove_table(edit self, id: TableId) {
@@ -197,7 +206,7 @@ fn Chart.find_adult(self, id: GuestId) -> read Guest {
 }
 
 pub fn Chart.set_card(edit self, id: GuestId, take card: Card) {
-  claim changes.moves_nobody(old self, self) and changes.keeps_arrangements(old self, self)
+  claim changes.keeps_arrangements(old self, self)
 
   _ = @find_guest(id)
   if card.reply is not :attending {

@@ -35,6 +35,11 @@ fn show_chart(caller: Caller, request: Request, party: Str) -> ChartView {
 }
 
 pub fn chart_reply(state: State, caller: Caller, party: Str) -> ChartView {
+  claim succeeds == (state.helpers.get((party, caller.id)) is some(:host) | some(:relative))
+  claim if succeeds {
+    state.saved_chart(party) is some(saved) and identical(result, ChartView(saved))
+  }
+
   ChartView(access.chart(state, access.viewer_for(state, caller, party, :plan)))
 }
 
@@ -43,6 +48,11 @@ fn show_meals(caller: Caller, request: Request, party: Str) -> MealCounts {
 }
 
 pub fn meals_reply(state: State, caller: Caller, party: Str) -> MealCounts {
+  claim succeeds == state.helpers.has((party, caller.id))
+  claim if succeeds {
+    state.saved_chart(party) is some(saved) and identical(result, MealCounts(saved))
+  }
+
   access.meal_counts(state, access.viewer_for(state, caller, party, :see_party))
 }
 

@@ -15,7 +15,23 @@ pub data Repair is Json {
 
 pub data Suggestions is Json { overflow: Int, repairs: List<Repair>, search_cut_short: Bool }
 
+spec fn harms_nobody(before: Chart, after: Chart) -> Bool {
+  every id, was in before.guests {
+    after.guests.get(id) is some(now)
+      and if was.is_pinned { now.table == was.table }
+      and if was.is_seated { now.is_seated }
+      and if was.adult is some(adult) { after.guests.get(adult)?.table == now.table }
+  }
+}
+
 pub fn suggest(chart: Chart, wishes: [(Text, Wish)], at: TableId) -> Suggestions {
+  // This holds because `try_out` checks each repair, and not because the search is proved.
+  claim if succeeds {
+    every repair in result.repairs {
+      merge.after_moves(chart, repair.moves) returns after and harms_nobody(chart, after)
+    }
+  }
+
   _ = chart.find_table(at)
   (groups, leaders) = groups_at_tables(chart, wishes)
   var room: List<Int> = chart.tables.map((_, found) => Int(found.seats))
@@ -78,6 +94,8 @@ fn groups_at_tables(chart: Chart, wishes: [(Text, Wish)]) -> (List<Group>, List<
 }
 
 fn try_out(chart: Chart, wishes: [(Text, Wish)], at: TableId, moves: [Move]) -> Repair {
+  claim merge.after_moves(chart, result.moves) returns made and harms_nobody(chart, made)
+
   after = merge.after_moves(chart, moves) catch _ { panic("a suggested repair can be made") }
   if chart.guests.any((id, guest) => guest.is_seated and not after.guests[id].is_seated) {
     panic("a suggested repair costs nobody their seat")
