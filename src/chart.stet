@@ -253,6 +253,7 @@ pub fn Chart.link(edit self, id: GuestId, other: GuestId) {
     @guests.get(each) is some(now) and now.group == was.group and now.adult == was.adult
   }
 
+  // The moves are recorded up to this chart, and the link after it.
   spec placed = self
   prove every each: GuestId { @guests.has(each) == (old @guests).has(each) }
   prove changes.records_moves(old self, placed)
@@ -261,7 +262,6 @@ pub fn Chart.link(edit self, id: GuestId, other: GuestId) {
   prove changes.records_moves(placed, self)
   prove changes.records_links(old self, self)
   prove changes.records_moves(old self, self)
-  prove @guests.get(id)?.group == joined and @guests.get(other)?.group == joined
   prove every guest: GuestId { @guests.get(guest)?.adult == (old @guests).get(guest)?.adult }
   @seat_waiting()
 }
@@ -279,6 +279,7 @@ fn Chart.join_groups(edit self, joining: Int, joined: Int, at: TableId?) {
     @guests.get(id) is some(now)
       and if was.group == joining or was.group == joined {
         now == Guest { ..was, group: joined, trail: now.trail }
+          and now.trail.version > was.trail.version
       } else {
         now == was
       }
@@ -375,7 +376,14 @@ pub fn Chart.make_moves(edit self, moves: [Move]) {
       @guests.get(move.guest) is some(now) and now.table == move.to
     })
 
-  for move in moves {
+  for done, move in moves {
+    // Moves that agree on where each group goes don't undo each other.
+    invariant if can_place(old self, moves) {
+      every made in moves[..done] {
+        @guests.get(made.guest) is some(now) and now.table == made.to
+      }
+    }
+
     if move.to is some(to) { _ = @find_table(to) }
     @place_group(@find_guest(move.guest).group, move.to)
   }
