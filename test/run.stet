@@ -69,9 +69,17 @@ fn crowd_one_table(party: Party) {
     _ = party.add("guests", json.encode(NewGuest { name, adult }))
   }
 
-  party.submit([Move { guest: adult, from: none, to: long }], "applied")
+  // The chart is largest once every guest remembers as many tables as they can.
+  var since = Clock.monotonic(), from: Text? = none
+  for version in 999..1_011 {
+    to = party.add("tables", `{"name":"On the way","seats":1}`)
+    party.submit([Move { guest: adult, from, to, version }], "applied")
+    from = to
+  }
 
-  var since = Clock.monotonic()
+  party.submit([Move { guest: adult, from, to: long, version: 1_011 }], "applied")
+  lap(edit since, "moving a family of 1,000 through 13 tables")
+
   shrink = web.Request { method: "PATCH", body: :bytes("application/json", `{"seats":999}`) }
   _ = party.api.request("/parties/{party.id}/tables/{long}", shrink)
   party.check_size("chart", "unseated", 1_000)
