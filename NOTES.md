@@ -2,6 +2,7 @@
 
 ## Open questions
 - **Should every move have to give a `version`?** Rule 6 can't be kept from `from` alone, since a guest may have left that table and come back, or been linked there. Here it's optional, so that older clients still work, but in those two cases even their up-to-date moves are disputed. Moves and links from before versions were added aren't remembered.
+- **Should the limit on wishes be for each relative?** It's for the whole party, so a relative who adds wishes until one is refused can work out how many the others have, though nothing of what they say. Here it's left so, since a share for each of 100 helpers would be only 20.
 - **May a repair move a group in which a child's adult has declined?** That child can't be seated anywhere, so such a repair doesn't quite seat everyone it moves. Here it's offered if it seats all the others, and the child counts as disturbed.
 
 ## Rules that must always hold
@@ -13,6 +14,8 @@
 6. Nobody's move is overwritten by a relative who hadn't seen it, unless a host says so.
 7. The caterer never sees a wish, and nobody outside the party sees anything of it.
 8. Unless the reply says that it was cut short, no repair of up to four moves is better than the first, counting wishes. With up to 200 guests, 20 tables and 100 wishes, no repair of one or two moves is better even then.
+9. No reply to a relative depends on someone else's wish, except for repairs and the refusal of a party's 2,001st wish.
+10. The meal counts have each attending guest once, and nobody else.
 
 ## Other rules
 - A seat is a place at a table, and not a numbered chair. Only attending guests take seats or count as meals.
@@ -23,7 +26,7 @@
 - Linking a guest, or giving a child an adult, joins their two groups at the other guest's table, or at the first one's if the other has none. Unlinking an adult takes their children along.
 - A child has one required adult, who can't be a child too, and can't be deleted while they have that job.
 - Replies, meals and names aren't disputed: the latest edit of each field wins.
-- A move without a `version` is disputed if its guest has been at `from` before, was linked there, or has left ten different tables. It isn't disputed for a new guest in the group, a link between guests who have never had a table, or a guest whose table was deleted.
+- A move without a `version` is disputed if its guest has been at `from` before, was linked there, or is at a table after leaving ten different ones. It isn't disputed for a new guest in the group, a link between guests who have never had a table, or a guest whose table was deleted.
 - A host's verdict overrules another move, but not a pin or a reply. A settled dispute stays listed until it's deleted.
 - A wish is shown only to its author and the hosts, though repairs weigh everyone's.
 - A repair gets no credit for meeting a wish that's broken now. A second or third repair isn't offered if one that costs no more moves just some of the same groups.
