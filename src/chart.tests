@@ -65,6 +65,30 @@ test "a table that shrinks keeps its pinned guests first" {
   expect show(chart) == "A (ann) (bo) cy gran pa"
 }
 
+test "a pinned guest who has declined still keeps their group's seats when the table shrinks" {
+  var chart = sketch("A4 ann bo gran+pa")
+  chart.set_pinned("gran", true)
+  reply(edit chart, "gran", :declined)
+  chart.set_table("A", Table { name: "A", seats: 2 })
+  expect show(chart) == "A ann (bo) pa"
+}
+
+test "a child who is waiting costs nobody a seat when the table shrinks" {
+  (seats, expected) = each((3, "A gran pa ann (bo) (kid)"), (2, "A gran pa (ann) (bo) (kid)"))
+  var chart = sketch("A4 gran+pa ann bo")
+  chart.set_pinned("gran", true)
+  chart.add_guest("kid", Card { name: "Kid", reply: :attending }, :child_of("gran"))
+  chart.set_table("A", Table { name: "A", seats })
+  expect show(chart) == expected
+}
+
+test "a table that grows seats those who are waiting in the order of the guest list" {
+  var chart = sketch("A1 ann bo")
+  chart.add_guest("al", Card { name: "Al", reply: :attending }, :linked_to("ann"))
+  chart.set_table("A", Table { name: "A", seats: 2 })
+  expect show(chart) == "A ann bo (al)"
+}
+
 test "an adult who is unlinked takes their children along" {
   var chart = sketch("A3 mom+dad+kid<; B3")
   expect chart.unlink("kid") fails e and e.client_code() == "needs_adult"
