@@ -22,7 +22,7 @@
 - Guests who have just been moved get first call on free seats. Other waiting groups follow in the order of the guest list, and a group's waiting members sit down together or not at all.
 - A guest who declines keeps their links, their pin and their place with their group. If they accept again they go back to that table, and wait if it's full.
 - A pin needs a table, holds the guest's whole group there, and lasts until a host removes it. A table with a pinned guest can't be deleted.
-- A pin doesn't promise a seat. When a table shrinks below its sitters, groups sit down again while they fit, pinned ones first. A deleted table's guests become unseated.
+- A pin doesn't promise a seat. When a table shrinks below its sitters, each group's sitters keep their seats if they all still fit, starting with the groups that have a pin, even a declined guest's. Those who were waiting come after them. A deleted table's guests become unseated.
 - Linking a guest, or giving a child an adult, joins their two groups at the other guest's table, or at the first one's if the other has none. Unlinking an adult takes their children along.
 - A child has one required adult, who can't be a child too, and can't be deleted while they have that job.
 - Replies, meals and names aren't disputed: the latest edit of each field wins.

@@ -122,22 +122,14 @@ pub fn Chart.add_table(edit self, id: TableId, take new: Table) {
   @tables[id] = new
 }
 
-// If the table is now too small, its groups sit down again while they fit, with pinned ones first.
 pub fn Chart.set_table(edit self, id: TableId, take new: Table) {
   _ = @find_table(id)
-  sitters = @guests.filter((_, guest) => guest.sits_at(id))
-  if seats_taken(@guests, id) > new.seats {
-    for _, edit guest in @guests {
-      if guest.table == id { guest.is_seated = false }
-    }
+  staying = @groups_that_stay(id, new.seats)
+  for _, edit guest in @guests {
+    if guest.table == id and not staying.has(guest.group) { guest.is_seated = false }
   }
 
   @tables[id] = new
-  for sitter, guest in sitters {
-    if guest.is_pinned { @seat_group_of(sitter) }
-  }
-
-  for sitter, _ in sitters { @seat_group_of(sitter) }
   @seat_waiting()
 
   // Only seats have changed, which is all that the claims on every method need.
@@ -145,6 +137,25 @@ pub fn Chart.set_table(edit self, id: TableId, take new: Table) {
   prove every other, was in old @guests {
     @guests.get(other) is some(now) and now == Guest { ..was, is_seated: now.is_seated }
   }
+}
+
+// The groups whose sitters keep their seats if the table has only this many: all that fit, with
+// pinned ones first. Their members who are waiting take no part.
+fn Chart.groups_that_stay(self, at: TableId, seats: Seats) -> Set<Int> {
+  claim @guests.count((_, guest) => guest.sits_at(at) and result.has(guest.group)) <= seats
+
+  pinned_groups =
+    Set.of(@guests.filter((_, guest) => guest.is_pinned).map((_, guest) => guest.group))
+  sitting = @guests.filter((_, guest) => guest.sits_at(at)).map((_, guest) => guest.group)
+  var staying = Set<Int>()
+  for group in sitting.sorted_by(group => not pinned_groups.has(group)) {
+    needed = @guests.count(
+      (_, guest) => guest.sits_at(at) and (staying.has(guest.group) or guest.group == group)
+    )
+    if needed <= seats { staying.add(group) }
+  }
+
+  staying
 }
 
 pub fn Chart.remove_table(edit self, id: TableId) {

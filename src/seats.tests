@@ -28,10 +28,11 @@ fn rank(before: Chart, after: Chart, id: GuestId) -> (Int, Int) {
   (Int(Call.waiter), first else panic("the guest is one of those"))
 }
 
-// The guest had a seat at this table. A child who gets a new adult may have to wait with them.
+// The guest had a seat here and may still sit. A child who gets a new adult may wait with them.
 fn keeps_call(before: Chart, after: Chart, id: GuestId) -> Bool {
   (was, now) = (before.guests.get(id) else return false, after.guests[id])
-  was.is_seated and was.table == now.table and (now.is_seated or was.adult == now.adult)
+  if not was.is_seated or was.table != now.table { return false }
+  now.is_seated or (after.can_sit(now) and was.adult == now.adult)
 }
 
 // Whoever has no seat wouldn't fit, even if everyone with less of a call on one stood up.
