@@ -27,6 +27,12 @@ test "a swap between full tables keeps both guests seated, though someone is wai
   expect show(chart) == "A (bo) cy; B ann"
 }
 
+test "a move that leaves a waiting guest where they are doesn't put them first" {
+  var chart = sketch("A1 ann bo; B1 cy")
+  chart.make_moves(moves("bo A A, ann A B, cy B A"))
+  expect show(chart) == "A (bo) cy; B ann"
+}
+
 test "a child has a seat only while their adult has one" {
   var chart = sketch("A3 mom+dad+kid<")
   reply(edit chart, "mom", :declined)
