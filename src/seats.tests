@@ -1,6 +1,7 @@
 // Who gets a table's seats when there aren't enough. The claims allow any seating that fits.
-import ./chart as charts { Chart, Guest, GuestId, Table }
+import ./chart as charts { Chart, GuestId, Move, Table, TableId }
 import ./edits { Step, take_step }
+import ./merge
 import ./sketch { sketch }
 
 // A guest's call on a seat at the table where an edit leaves them. The best comes first.
@@ -78,6 +79,25 @@ test "no edit, and no resizing after it, gives a seat to a guest with less of a 
         resized.set_table(at, Table { name: "Resized", seats })
         expect_fair_seats(chart, resized)
       }
+    }
+  }
+}
+
+// These include moves that leave a guest where they are.
+test "no two moves give a seat to a guest with less of a call on it" (steps: List<Step>) {
+  var chart = crowded_chart()
+  for step in steps {
+    var edited = copy chart
+    take_step(edit edited, step) catch _ { continue }
+    chart = edited
+  }
+
+  places: List<TableId?> = chart.tables.keys().map(at => some(at)) + [none]
+  choices = chart.guests.keys().flat_map(guest => places.map(to => Move { guest, from: none, to }))
+  for first in choices {
+    for second in choices {
+      after = merge.after_moves(chart, [first, second]) catch _ { continue }
+      expect_fair_seats(chart, after)
     }
   }
 }
