@@ -387,6 +387,7 @@ pub fn Chart.make_moves(edit self, moves: [Move]) {
       @guests.get(move.guest) is some(now) and now.table == move.to
     })
 
+  changing_tables = moves.filter(move => @guests.get(move.guest)?.table != move.to)
   for done, move in moves {
     // Moves that agree on where each group goes don't undo each other.
     invariant if can_place(old self, moves) {
@@ -400,7 +401,7 @@ pub fn Chart.make_moves(edit self, moves: [Move]) {
   }
 
   // The guests who moved sit first, or someone who's waiting could take a seat in mid-swap.
-  for move in moves { @seat_group_of(move.guest) }
+  for move in changing_tables { @seat_group_of(move.guest) }
   @seat_waiting()
 }
 
