@@ -157,6 +157,17 @@ test "a party keeps a host, and goes with its last host's account" with scenario
   })
 }
 
+test "a repeated write shows nothing of a party that went with its last host" with scenarios {
+  with_server(() => {
+    family = Family()
+    (aunt, ann) = (family.aunt.with_header("idempotency-key", "once"), family.add_guest("Ann"))
+    expect aunt.patch(family.at("guests/{ann}"), field("meal", "fish")).text_at("name") == "Ann"
+    expect family.host.delete("/me").status() == 204
+    wait(1m)
+    expect aunt.patch(family.at("guests/{ann}"), field("meal", "fish")).status() == 409
+  })
+}
+
 test "relatives keep the guest list, and it outlasts a power failure" with scenarios {
   with_server(() => {
     family = Family()
