@@ -168,6 +168,56 @@ test "a repeated write shows nothing of a party that went with its last host" wi
   })
 }
 
+type Loss = demoted | dismissed | left | party_deleted | last_host_gone
+
+test "however a helper loses a party, their repeated writes show no more of it" with scenarios {
+  loss = each(Loss.all)
+  with_server(() => {
+    (family, cousin) = (Family(), sign_up("cousin"))
+    membership = family.admit(cousin, "relative")
+    (ann, bo) = (family.add_guest("Ann"), family.add_guest("Bo"))
+    writes: List<(Text, Text, Text)> = [
+      ("POST", "guests", field("name", "Cy")),
+      ("PATCH", "guests/{ann}", field("meal", "fish")),
+      ("POST", "moves", moving([(ann, none, none)])),
+      (
+        "POST",
+        "wishes",
+        json.encode(Map.of_pairs([("kind", "apart"), ("first", ann), ("second", bo)])),
+      ),
+    ]
+
+    // A repeat gets the first reply until then, even if someone else's role has changed.
+    first = send_with_keys(cousin, family, writes)
+    expect first.all(reply => reply.status() < 300)
+    expect family.host.delete(family.admit(sign_up("other"), "relative")).status() == 204
+    expect send_with_keys(cousin, family, writes).map(reply => reply.body)
+      == first.map(reply => reply.body)
+
+    ending = match loss {
+      :demoted => family.host.put(membership, field("role", "caterer"))
+      :dismissed => family.host.delete(membership)
+      :left => cousin.delete(membership)
+      :party_deleted => family.host.delete(family.path)
+      :last_host_gone => family.host.delete("/me")
+    }
+
+    expect ending.status() < 300
+    wait(1m)
+    for reply in send_with_keys(cousin, family, writes) {
+      expect reply.text_at("error") == "already_done"
+    }
+  })
+}
+
+// Sends each method, path and body under an idempotency key of its own, which is the same each
+// time.
+fn send_with_keys(by: TestClient, family: Family, writes: [(Text, Text, Text)]) -> List<Reply> {
+  writes.map(((method, path, body)) => {
+    by.with_header("idempotency-key", path).call(method, family.at(path), body)
+  })
+}
+
 test "relatives keep the guest list, and it outlasts a power failure" with scenarios {
   with_server(() => {
     family = Family()
