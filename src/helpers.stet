@@ -101,7 +101,6 @@ fn set_role(
     state.helpers.put(host.key(id), wanted.role)
     if wanted.role is not :host {
       state.remove_invitations(party, invitation => invitation.host == id)
-      tx.withhold_stored_responses(id)
     }
 
     http.json_of(200, Membership { id, role: wanted.role })
@@ -114,7 +113,6 @@ fn remove(caller: SignedIn<Text>, request: Request, party: Str, id: Str) -> Resp
     viewer.permit_dismissing(id)
     _ = error.found(state.helpers.get(viewer.key(id)))
     state.remove_helper(party, id)
-    tx.withhold_stored_responses(id)
     http.empty(204)
   })
 }

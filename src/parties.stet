@@ -44,10 +44,6 @@ pub fn list_reply(state: State, caller: SignedIn<Text>, from: Str) -> PartyPage 
 fn delete(caller: SignedIn<Text>, request: Request, party: Str) -> Response {
   database.write(request, caller, (state, tx) => {
     _ = access.writer_for(state, tx, party, :manage)
-    for (_, member) in state.helpers.all().under(party).keys() {
-      tx.withhold_stored_responses(member)
-    }
-
     state.remove_party(party)
     http.empty(204)
   })

@@ -182,6 +182,15 @@ spec fn is_opened_or_settled(
 pub State is saved_state.Stored {
   keeps_members = true
 
+  // A write that repeats an idempotency key gets its first reply, with no check of the caller. So
+  // that stops for a helper who may now see less than they did.
+  fn add_to_change(before: State, edit after: State, edit tx: Tx) {
+    _ = after.helpers.all_changes(before.helpers, ((_, member), was, now) => {
+      if was is not none and now != :host { tx.withhold_stored_responses(member) }
+      true
+    })
+  }
+
   fn rules(before: State, after: State, edit tx: Tx) {
     // A new table won't compile until it's listed here.
     State { parties, helpers, invitations, charts: _, disputes, wishes } = after
