@@ -122,7 +122,7 @@ test "only hosts choose helpers, and anyone may leave" with scenarios {
   })
 }
 
-type Ending = used | expired | withdrawn | host_demoted | host_removed
+type Ending = used | expired | withdrawn | host_demoted | host_removed | host_gone
 
 test "an invitation that has ended lets nobody in" with scenarios {
   ending = each(Ending.all)
@@ -136,6 +136,7 @@ test "an invitation that has ended lets nobody in" with scenarios {
       :withdrawn => expect family.host.delete(family.at("invitations")).status() == 204
       :host_demoted => expect family.host.put(membership, field("role", "relative")).status() == 200
       :host_removed => expect family.host.delete(membership).status() == 204
+      :host_gone => expect cohost.delete("/me").status() == 204
     }
 
     expect cousin.post(family.at("helpers"), code).status() == 404
@@ -154,6 +155,18 @@ test "a party keeps a host, and goes with its last host's account" with scenario
     expect cohost.delete(membership).status() == 409
     expect cohost.delete("/me").status() == 204
     expect becomes_true(1m, () => family.uncle.get("/parties").int_at("parties.size") == 0)
+  })
+}
+
+test "a host can't step down just after the only other one has closed their account"
+    with scenarios {
+  with_server(() => {
+    (family, cohost) = (Family(), sign_up("cohost"))
+    membership = family.admit(cohost, "host")
+    expect family.host.delete("/me").status() == 204
+    expect cohost.put(membership, field("role", "relative")).status() == 409
+    wait(1m)
+    expect cohost.get(family.at("chart")).status() == 200
   })
 }
 
