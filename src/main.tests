@@ -170,6 +170,40 @@ test "a host can't step down just after the only other one has closed their acco
   })
 }
 
+table Sequel        | status: Int {
+  step_down         | 409
+  leave             | 409
+  promote           | 200
+  dismiss           | 204
+  accept_invitation | 404
+}
+
+// A closed account's rows are deleted in the background, which races with the next request.
+test "a host who has closed their account is gone at once, and the other keeps the party"
+    with scenarios {
+  sequel = each(Sequel.all)
+  with_server(() => {
+    family = Family()
+    (cohost, cousin, invited) = (sign_up("cohost"), sign_up("cousin"), sign_up("invited"))
+    (cohosts, cousins) = (family.admit(cohost, "host"), family.admit(cousin, "relative"))
+    code = family.invite(family.host, "host")
+    reply = simulate(only: [], () => {
+      expect family.host.delete("/me").status() == 204
+      match sequel {
+        :step_down => cohost.put(cohosts, field("role", "relative"))
+        :leave => cohost.delete(cohosts)
+        :promote => cohost.put(cousins, field("role", "host"))
+        :dismiss => cohost.delete(cousins)
+        :accept_invitation => invited.post(family.at("helpers"), code)
+      }
+    })
+
+    expect reply.status() == sequel.status
+    wait(1m)
+    expect cohost.get("/parties").text_at("parties.0.role") == "host"
+  })
+}
+
 test "a repeated write shows nothing of a party that went with its last host" with scenarios {
   with_server(() => {
     family = Family()
