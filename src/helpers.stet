@@ -55,7 +55,12 @@ fn accept_invitation(caller: SignedIn<Text>, request: Request, party: Str, sent:
   database.write(request, caller, (state, tx) => {
     key = invitation_key(party, sent.code)
     invitation = error.found(state.invitations.get(key))
-    if invitation.expires <= tx.now { fail error.not_found() }
+
+    // An account that has just been closed may still have its invitations here.
+    if invitation.expires <= tx.now or tx.members.get(invitation.host) is none {
+      fail error.not_found()
+    }
+
     if state.helpers.has((party, tx.user_id)) {
       fail error.conflict("You already help with this party.", code: "already_helping")
     }

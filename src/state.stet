@@ -1,4 +1,5 @@
 // The stored data, and the rules that every change to it has to pass.
+import server/members { Members }
 import server/private_rows { Private }
 import server/saved_state { Tx }
 import server/store
@@ -143,7 +144,11 @@ pub fn State.remove_invitations(edit self, party: Str, has_ended: fn(Invitation)
   }
 }
 
-fn State.has_host(self, party: Str) -> Bool { @helpers.count_by(it => it.host_of, party) > 0 }
+// An account that has just been closed may still have its row here, and doesn't count.
+fn State.has_host(self, party: Str, accounts: Members) -> Bool {
+  hosts = @helpers.all_with_key(it => it.host_of, party).keys()
+  hosts.any(((_, member)) => accounts.get(member) is not none)
+}
 
 // Deletes what a closed account leaves behind, including each party that had no other host.
 pub fn State.remove_member(edit self, edit tx: Tx, _member_id: Str) {
@@ -153,7 +158,7 @@ pub fn State.remove_member(edit self, edit tx: Tx, _member_id: Str) {
 
   for (party, member) in @helpers.all_with_key(it => it.member, tx.user_id).keys() {
     @remove_helper(party, member)
-    if not @has_host(party) { @remove_party(party) }
+    if not @has_host(party, tx.members) { @remove_party(party) }
   }
 }
 
@@ -197,7 +202,7 @@ pub State is saved_state.Stored {
 
     is_hosted = helpers.all_changes(
       before.helpers,
-      ((party, _), _, _) => after.has_host(party) or not parties.has(party),
+      ((party, _), _, _) => not parties.has(party) or after.has_host(party, tx.members),
     )
     tx.guard_rule("a party has a host", is_hosted, message: "A party needs at least one host.")
 
