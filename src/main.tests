@@ -548,6 +548,18 @@ test "the caterer gets meal counts by table, with no names" with scenarios {
   })
 }
 
+test "a meal is counted on one line, however its accents were typed" with scenarios {
+  with_server(() => {
+    family = Family()
+    for meal in ["v\u{e9}g\u{e9}", "Ve\u{301}ge\u{301}"] {
+      guest = family.add_guest("Hungry Cohen")
+      expect family.aunt.patch(family.at("guests/{guest}"), field("meal", meal)).status() == 200
+    }
+
+    expect family.caterer.get(family.at("meals")).json_at("total") == `{"végé":2}`
+  })
+}
+
 test "a repair is submitted like any moves, and is checked again then" with scenarios {
   with_server(() => {
     family = Family()
