@@ -31,7 +31,7 @@
 - A wish is shown only to its author and the hosts, though repairs weigh everyone's.
 - A repair gets no credit for meeting a wish that's broken now. A second or third repair isn't offered if one that costs no more moves just some of the same groups.
 - Wishes never block a move. They're deleted with either of their guests.
-- Meals are free text, `standard` by default, and are counted without regard to case or surrounding spaces. The caterer sees that text. Unseated guests' meals are listed apart, and are in the total.
+- Meals are free text, `standard` by default, and are counted in lower case, without surrounding spaces, and however their accents were typed. The caterer sees that text. Unseated guests' meals are listed apart, and are in the total.
 - An invitation works once, for 14 days, and only while whoever made it is a host.
 - A helper who leaves takes their wishes and disputes along. The last host can't leave or step down, and if they close their account, the party is deleted.
 - A member can have started 20 parties. A party can have 1,000 guests, 200 tables, 2,000 wishes, 1,000 disputes, 100 helpers and 100 unused invitations. A request has up to 50 moves, a name 200 bytes and a note 1,000.

@@ -77,8 +77,9 @@ proof fn sitters_add_up(guests: [Guest], tables: [TableMeals]) {
   if tables.size > 0 { sitters_add_up(guests, tables[..tables.size - 1]) }
 }
 
-// Several people type the meals in, so "Fish" and "fish " are counted as one.
-fn meal_of(guest: Guest) -> Text { unicode.lower(unicode.trim(guest.card.meal)) }
+// Several people type the meals in, so "Fish" and "fish " are counted as one. This is shown to the
+// caterer, so it isn't `unicode.name_key`, which changes how some words are spelled.
+fn meal_of(guest: Guest) -> Text { unicode.nfc(unicode.lower(unicode.trim(guest.card.meal))) }
 
 fn tally(eaters: [Guest]) -> Map<Text, Int> {
   claim counts_meals_of(result, eaters)
