@@ -513,6 +513,23 @@ test "a relative can't tell that someone else has a wish, even one that clashes 
   })
 }
 
+// privacy.stet's proof of repairs is only about the party that's asked for.
+test "a caterer can't tell that there's a wish from the repairs at their own party" with scenarios {
+  with_server(() => {
+    (family, own) = (Family(), Family("katz"))
+    _ = family.admit(own.host, "caterer")
+    (round, _) = (own.add_table("Round", 1), own.add_table("Spare", 1))
+    for name in ["Cy", "Di"] { _ = own.add_guest_at(name, round) }
+    repairs = own.at("tables/{round}/repairs")
+    before = own.host.get(repairs)
+    expect before.int_at("repairs.size") > 0
+
+    (ann, bo) = (family.add_guest("Ann"), family.add_guest("Bo"))
+    expect family.wish(family.aunt, ann, each("together", "apart"), bo).status() == 201
+    expect own.host.get(repairs).body == before.body
+  })
+}
+
 test "repairs don't tell a relative who made a wish, or why" with scenarios {
   set_time_limit(5m)
   two_worlds.run(with_server, worlds => {
