@@ -1,6 +1,9 @@
 # Notes
 
 ## Open questions
+- **Should a repair be refused if it has gone out of date?** It's posted as ordinary moves, which may overflow a table. So if its table has filled up since it was suggested, it's still applied, and a guest who had a seat waits. Rule 3 holds only of the chart that it was suggested for. Moves could instead carry a flag that refuses them if anyone would lose a seat.
+- **May repairs give a hidden wish away to a relative?** They weigh everyone's wishes, so a relative who overflows a table on purpose can see from their order which guests someone wants together or apart, though not who or why. Weighing only the caller's would stop that, and break more wishes.
+- **Should a repair be offered if it seats nobody?** When a family of four waits for a table of three, the first repair moves everyone else away, which lessens the overflow and leaves the table empty. Here it's offered, with its `overflow_left`.
 - **Should every move have to give a `version`?** Rule 6 can't be kept from `from` alone, since a guest may have left that table and come back, or been linked there. Here it's optional, so that older clients still work, but in those two cases even their up-to-date moves are disputed. Moves and links from before versions were added aren't remembered.
 - **Should the limit on wishes be for each relative?** It's for the whole party, so a relative who adds wishes until one is refused can work out how many the others have, though nothing of what they say. Here it's left so, since a share for each of 100 helpers would be only 20.
 - **May a repair move a group in which a child's adult has declined?** That child can't be seated anywhere, so such a repair doesn't quite seat everyone it moves. Here it's offered if it seats all the others, and the child counts as disturbed.
