@@ -2,11 +2,7 @@
 
 ## Open questions
 - **Should a repair be refused if it has gone out of date?** It's posted as ordinary moves, which may overflow a table. So if its table has filled up since it was suggested, it's still applied, and a guest who had a seat waits. Rule 3 holds only of the chart that it was suggested for. Moves could instead carry a flag that refuses them if anyone would lose a seat.
-- **May repairs give a hidden wish away to a relative?** They weigh everyone's wishes, so a relative who overflows a table on purpose can see from their order which guests someone wants together or apart, though not who or why. Weighing only the caller's would stop that, and break more wishes.
 - **Should a repair be offered if it seats nobody?** When a family of four waits for a table of three, the first repair moves everyone else away, which lessens the overflow and leaves the table empty. Here it's offered, with its `overflow_left`.
-- **Should every move have to give a `version`?** Rule 6 can't be kept from `from` alone, since a guest may have left that table and come back, or been linked there. Here it's optional, so that older clients still work, but in those two cases even their up-to-date moves are disputed. Moves and links from before versions were added aren't remembered.
-- **Should the limit on wishes be for each relative?** It's for the whole party, so a relative who adds wishes until one is refused can work out how many the others have, though nothing of what they say. Here it's left so, since a share for each of 100 helpers would be only 20.
-- **May a repair move a group in which a child's adult has declined?** That child can't be seated anywhere, so such a repair doesn't quite seat everyone it moves. Here it's offered if it seats all the others, and the child counts as disturbed.
 
 ## Rules that must always hold
 1. Every attending guest has exactly one seat, or is on the unseated list.
@@ -29,12 +25,14 @@
 - Linking a guest, or giving a child an adult, joins their two groups at the other guest's table, or at the first one's if the other has none. Unlinking an adult takes their children along.
 - A child has one required adult, who can't be a child too, and can't be deleted while they have that job.
 - Replies, meals and names aren't disputed: the latest edit of each field wins.
-- A move without a `version` is disputed if its guest has been at `from` before, was linked there, or is at a table after leaving ten different ones. It isn't disputed for a new guest in the group, a link between guests who have never had a table, or a guest whose table was deleted.
+- `version` is optional, so that older clients still work. To keep rule 6, even an up-to-date move without one is disputed if its guest has been at `from` before, was linked there, or is at a table after leaving ten different ones. It isn't disputed for a new guest in the group, a link between guests who have never had a table, or a guest whose table was deleted. Moves and links from before versions were added aren't remembered.
 - A host's verdict overrules another move, but not a pin or a reply. A settled dispute stays listed until it's deleted.
-- A wish is shown only to its author and the hosts, though repairs weigh everyone's.
+- A wish is shown only to its author and the hosts. Repairs weigh everyone's, though a relative might work out from them which guests someone wants together or apart.
+- A repair may move a group with a child whose adult isn't attending. That child gets no seat, and counts as disturbed.
 - A repair gets no credit for meeting a wish that's broken now. A second or third repair isn't offered if one that costs no more moves just some of the same groups.
 - Wishes never block a move. They're deleted with either of their guests.
 - Meals are free text, `standard` by default, and are counted in lower case, without surrounding spaces, and however their accents were typed. The caterer sees that text. Unseated guests' meals are listed apart, and are in the total.
 - An invitation works once, for 14 days, and only while whoever made it is a host.
 - A helper who leaves takes their wishes and disputes along. The last host can't leave or step down, and if they close their account, the party is deleted.
 - A member can have started 20 parties. A party can have 1,000 guests, 200 tables, 2,000 wishes, 1,000 disputes, 100 helpers and 100 unused invitations. A request has up to 50 moves, a name 200 bytes and a note 1,000.
+- The limit on wishes is for the whole party, though a relative who reaches it can work out how many the others have.
