@@ -99,6 +99,36 @@ pub fn Family.add_guest_at(self, name: Str, at: Str) -> Text {
   guest
 }
 
+// Adds an adult and two children, moves them to a table, and returns the children.
+pub fn Family.add_three_at(self, at: Str) -> List<Text> {
+  mom = @add_guest("Mom")
+  children = ["Kid", "Tot"].map(name => {
+    child = json.object().put("name", name).put("reply", "attending").put("adult", mom).finish()
+    @aunt.post(@at("guests"), child).text_at("id")
+  })
+
+  expect @move(@aunt, mom, none, at).text_at("outcome") == "applied"
+  children
+}
+
+// The body that takes the first repair for a table.
+pub fn Family.first_repair(self, at: Str) -> Text {
+  "\{\"moves\":{@aunt.get(@at("tables/{at}/repairs")).json_at("repairs.0.moves")}}"
+}
+
+// Who has a seat at each table, as in "A Ann Bo; B".
+pub fn Family.sitters(self) -> Text {
+  json.parse(@chart().body)
+    .at("tables")
+    .items()
+    .map(shown => {
+      var line = Text(shown.at("name").text())
+      for guest in shown.at("guests").items() { line += " {guest.at("name").text()}" }
+      line
+    })
+    .join("; ")
+}
+
 pub fn Family.wish(
   self,
   by: TestClient,

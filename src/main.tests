@@ -629,3 +629,27 @@ test "another party's host can't pin a guest" with scenarios {
     expect family.chart().json_at("tables.0.guests.0.pinned") == "false"
   })
 }
+
+test "a repair is refused while its table is full, and applied once there's room again"
+    with scenarios {
+  with_server(() => {
+    family = Family()
+    (a, b) = (family.add_table("A", 3), family.add_table("B", 1))
+    _ = family.add_guest_at("Ann", a)
+    _ = family.add_three_at(a)
+    body = family.first_repair(a)
+    zed = family.add_guest_at("Zed", b)
+
+    refusal = family.aunt.post(family.at("moves"), body)
+    expect family.sitters() == "A Ann; B Zed"
+    expect refusal.status() == 409 and refusal.text_at("error") == "out_of_date"
+    expect refusal.contains("ask for repairs again")
+    expect family.host.get(family.at("disputes")).int_at("disputes.size") == 0
+
+    family.reply(zed, "declined")
+    for outcome in ["applied", "already_done"] {
+      expect family.aunt.post(family.at("moves"), body).text_at("outcome") == outcome
+      expect family.sitters() == "A Mom Kid Tot; B Ann"
+    }
+  })
+}
