@@ -20,6 +20,12 @@ pub spec fn moves_nobody(before: Chart, after: Chart) -> Bool {
   }
 }
 
+pub spec fn unseats_nobody(before: Chart, after: Chart) -> Bool {
+  every id, was in before.guests {
+    if was.is_seated { after.guests.get(id) is some(now) and now.is_seated }
+  }
+}
+
 // No table changes, and no guest is deleted, pinned, unpinned, relinked or given another adult.
 pub spec fn keeps_arrangements(before: Chart, after: Chart) -> Bool {
   identical(after.tables, before.tables) and every id, was in before.guests {

@@ -615,6 +615,8 @@ test "a repair keeps a wish for a relative who can't see it" with scenarios {
     (hosts, uncles) = (family.host.get(repairs), family.uncle.get(repairs))
     expect "\{\"moves\":{hosts.json_at("repairs.0.moves")}}"
       == moving([(ann, a, b), (max, b, c)], versions: [2, 1])
+        .replace("},", `,"repair":true},`)
+        .replace("}]", `,"repair":true}]`)
     expect hosts.text_at("repairs.1.broken_wishes.0") == wish
     expect uncles.body == hosts.body.replace(json.quote(wish), "")
   })

@@ -6,6 +6,7 @@ import server/private_rows { Private }
 import server/saved_state { Tx }
 import server/verbs { Verbs }
 import ./access { Viewer }
+import ./changes
 import ./chart as charts { Chart, GuestId, Move, TableId }
 import ./chart_view { GuestView }
 import ./merge { Outcome }
@@ -21,7 +22,14 @@ pub fn add_routes(edit router: http.Router<Text>) {
 }
 
 // Both tables have to be sent, even if null, so that a forgotten field doesn't unseat anyone.
-data SentMove { guest: GuestId, from: TableId??, to: TableId??, version: Int? }
+data SentMove {
+  guest: GuestId,
+  from: TableId??,
+  to: TableId??,
+  version: Int?,
+  repair: Bool = false,
+}
+
 type SentMoves = List<SentMove> where 1 <= it.size <= 50
 data Submission is Json { moves: SentMoves }
 data Receipt is Json { outcome: Outcome, dispute: Text?, guests: List<GuestView> }
@@ -34,14 +42,21 @@ fn submit(caller: SignedIn<Text>, request: Request, party: Str, sent: Submission
     version: move.version,
   })
 
+  is_repair = sent.moves.any(move => move.repair)
   database.write(request, caller, (state, tx) => {
     viewer = access.writer_for(state, tx, party, :plan)
-    receipt = save_merge(edit state, edit tx, viewer, moves)
+    receipt = save_merge(edit state, edit tx, viewer, moves, is_repair)
     http.json_of(if receipt.outcome is :disputed { 202 } else { 200 }, receipt)
   })
 }
 
-fn save_merge(edit state: State, edit tx: Tx, viewer: Viewer, moves: [Move]) -> Receipt {
+fn save_merge(
+  edit state: State,
+  edit tx: Tx,
+  viewer: Viewer,
+  moves: [Move],
+  is_repair: Bool,
+) -> Receipt {
   // What's saved is the merge of these moves into the saved chart, and the receipt says how it
   // went.
   claim if succeeds {
@@ -53,6 +68,14 @@ fn save_merge(edit state: State, edit tx: Tx, viewer: Viewer, moves: [Move]) -> 
       } else {
         identical(was, now)
       }
+  }
+
+  // However old a repair is, it costs nobody their seat, and opens no dispute.
+  claim if succeeds and is_repair {
+    (old state).saved_chart(viewer.party_id()) is some(was)
+      and state.saved_chart(viewer.party_id()) is some(now)
+      and changes.unseats_nobody(was, now)
+      and identical(state.disputes, (old state).disputes)
   }
 
   // Disputed moves are kept for a host.

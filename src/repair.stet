@@ -1,17 +1,25 @@
 // Suggests repairs for a table that overflows. chains.stet proposes them, and each is then tried
 // on a copy of the chart, by the same code that makes a relative's moves.
+import format { Flat }
 import json { Json }
 import ./chains { Group, Tie }
 import ./chart as charts { Chart, GuestId, Move, TableId }
 import ./merge
 import ./wish as wishing { Wish }
 
+// A move as it's suggested, with the mark that tells `POST /moves` that it's part of a repair.
+pub data MarkedMove { move: Flat<Move>, repair: Bool = true }
+
+fn mark(moves: [Move]) -> List<MarkedMove> { moves.map(move => MarkedMove { move: Flat(move) }) }
+
 pub data Repair is Json {
-  moves: List<Move>,
+  moves: List<MarkedMove>,
   disturbed: List<GuestId>,  // every attending guest who would change tables
   overflow_left: Int,
   broken_wishes: List<Text>,
 }
+
+fn Repair.unmarked(self) -> List<Move> { @moves.map(marked => marked.move.value) }
 
 pub data Suggestions is Json { overflow: Int, repairs: List<Repair>, search_cut_short: Bool }
 
@@ -28,7 +36,7 @@ pub fn suggest(chart: Chart, wishes: [(Text, Wish)], at: TableId) -> Suggestions
   // This holds because `try_out` checks each repair, and not because the search is proved.
   claim if succeeds {
     every repair in result.repairs {
-      merge.after_moves(chart, repair.moves) returns after and harms_nobody(chart, after)
+      merge.after_moves(chart, repair.unmarked()) returns after and harms_nobody(chart, after)
     }
   }
 
@@ -94,7 +102,7 @@ fn groups_at_tables(chart: Chart, wishes: [(Text, Wish)]) -> (List<Group>, List<
 }
 
 fn try_out(chart: Chart, wishes: [(Text, Wish)], at: TableId, moves: [Move]) -> Repair {
-  claim merge.after_moves(chart, result.moves) returns made and harms_nobody(chart, made)
+  claim merge.after_moves(chart, result.unmarked()) returns made and harms_nobody(chart, made)
 
   after = merge.after_moves(chart, moves) catch _ { panic("a suggested repair can be made") }
   if chart.guests.any((id, guest) => guest.is_seated and not after.guests[id].is_seated) {
@@ -107,7 +115,7 @@ fn try_out(chart: Chart, wishes: [(Text, Wish)], at: TableId, moves: [Move]) -> 
   broken =
     wishes.filter(((_, wish)) => wish.standing(chart) is :met and wish.standing(after) is :broken)
   Repair {
-    moves,
+    moves: mark(moves),
     disturbed: disturbed.keys(),
     overflow_left: after.overflow(at),
     broken_wishes: broken.map(((id, _)) => copy id),

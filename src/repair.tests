@@ -8,10 +8,9 @@ fn offered(chart: Chart, wishes: [Str]) -> List<Repair> {
   expect not found.search_cut_short
   var repairs = copy found.repairs
   for edit repair in repairs {
-    for edit move in repair.moves {
-      expect move.version == chart.guests[move.guest].trail.version
-      move.version = none
-    }
+    made = repair.unmarked()
+    expect made.all(move => move.version == chart.guests[move.guest].trail.version)
+    repair.moves = mark(made.map(move => Move { ..move, version: none }))
   }
 
   repairs
@@ -20,19 +19,19 @@ fn offered(chart: Chart, wishes: [Str]) -> List<Repair> {
 fn best(chart: Chart, wishes: [Str] = []) -> Repair { offered(chart, wishes)[0] }
 
 test "one guest moves, and not a family" {
-  expect best(sketch("A3 ann mom+dad+kid<; B3")).moves == moves("ann A B")
+  expect best(sketch("A3 ann mom+dad+kid<; B3")).unmarked() == moves("ann A B")
 }
 
 test "groups of different sizes swap, when no group fits elsewhere" {
   repair = best(sketch("A5 mom+dad+kid< x+y+z; B3 ann+bo"))
-  expect repair.moves == moves("x A B, ann B A")
+  expect repair.unmarked() == moves("x A B, ann B A")
   expect repair.disturbed.size == 5 and repair.overflow_left == 0
 }
 
 test "a pinned guest stays, though moving them would be easiest" {
   var chart = sketch("A3 gran mom+dad+kid<; B3")
   chart.set_pinned("gran", true)
-  expect best(chart).moves == moves("mom A B")
+  expect best(chart).unmarked() == moves("mom A B")
 
   chart.set_pinned("kid", true)
   expect suggest(chart, [], "A")
@@ -41,7 +40,7 @@ test "a pinned guest stays, though moving them would be easiest" {
 
 test "a repair keeps wishes if it can, and says which it breaks" {
   chart = sketch("A2 ann bo cy; B2 ex")
-  expect best(chart, ["cy apart ex", "ann together cy"]).moves == moves("bo A B")
+  expect best(chart, ["cy apart ex", "ann together cy"]).unmarked() == moves("bo A B")
 
   repair = best(chart, ["cy apart ex", "ann together cy", "bo apart ex", "bo together cy"])
   expect repair.broken_wishes == ["ann together cy"]
@@ -54,7 +53,7 @@ test "with too few seats, a repair does what it can" {
 test "a child whose adult has declined counts among the guests disturbed" {
   var chart = sketch("A1 bo mom+dad+kid<; B1")
   reply(edit chart, "mom", :declined)
-  expect best(chart).moves == moves("bo A B")
+  expect best(chart).unmarked() == moves("bo A B")
 }
 
 fn pinning(pinned: [Str], text: Str) -> Chart {
@@ -66,7 +65,7 @@ fn pinning(pinned: [Str], text: Str) -> Chart {
 // A repair that leaves no overflow.
 fn full_repair(made: Str, disturbed: Str, broken_wishes: List<Text> = []) -> Repair {
   Repair {
-    moves: moves(made),
+    moves: mark(moves(made)),
     disturbed: disturbed.words().map(name => GuestId(name)),
     overflow_left: 0,
     broken_wishes,
@@ -77,7 +76,7 @@ test "a guest moves along, to keep a wish" {
   var chart = pinning(["mom", "dad"], "A3 mom+dad ann bo; B4")
   repair = best(chart, ["ann together bo"])
   expect repair == full_repair("bo A B, ann A B", "ann bo")
-  expect merge.merge(edit chart, repair.moves) == :applied
+  expect merge.merge(edit chart, repair.unmarked()) == :applied
   expect chart.guests.all((_, guest) => guest.is_seated)
 }
 
@@ -147,7 +146,7 @@ test "every repair can be submitted, helps, and harms nobody" (seed: u64) {
   for at, _ in chart.tables {
     for repair in suggest(chart, wishes, at).repairs {
       var after = copy chart
-      expect merge.merge(edit after, repair.moves) == :applied
+      expect merge.merge(edit after, repair.unmarked()) == :applied
       expect after.overflow(at) < chart.overflow(at)
       expect chart.tables.all((other, _) => after.overflow(other) <= chart.overflow(other))
       for id, was in chart.guests {
@@ -227,12 +226,12 @@ test "no set of up to four moves beats the first repair" (seed: u64) {
     Suggestions { repairs, search_cut_short, .. } = suggest(chart, wishes, "A")
     expect not search_cut_short
 
-    first = repairs.first()?.moves else []
+    first = repairs.first()?.unmarked() else []
     expect score(chart, wishes, first)
       == sets_of_moves(chart).filter_map(set => score(chart, wishes, set)).min()
     for repair in repairs {
       cost = repair.disturbed.size + 4 * repair.broken_wishes.size
-      expect score(chart, wishes, repair.moves) == (repair.overflow_left, cost)
+      expect score(chart, wishes, repair.unmarked()) == (repair.overflow_left, cost)
     }
   }
 }
