@@ -1,7 +1,6 @@
 # Notes
 
 ## Open questions
-- **Should a repair be refused if it has gone out of date?** It's posted as ordinary moves, which may overflow a table. So if its table has filled up since it was suggested, it's still applied, and a guest who had a seat waits. Rule 3 holds only of the chart that it was suggested for. Moves could instead carry a flag that refuses them if anyone would lose a seat.
 - **Should a repair be offered if it seats nobody?** When a family of four waits for a table of three, the first repair moves everyone else away, which lessens the overflow and leaves the table empty. Here it's offered, with its `overflow_left`.
 
 ## Rules that must always hold
@@ -15,6 +14,7 @@
 8. Unless the reply says that it was cut short, no repair of up to four moves is better than the first, counting wishes. With up to 200 guests, 20 tables and 100 wishes, no repair of one or two moves is better even then.
 9. No reply to a relative depends on someone else's wish, except for repairs and the refusal of a party's 2,001st wish.
 10. The meal counts have each attending guest once, and nobody else.
+11. Taking a suggested repair never costs anyone a seat, however long ago it was suggested.
 
 ## Other rules
 - A seat is a place at a table, and not a numbered chair. Only attending guests take seats or count as meals.
@@ -28,7 +28,7 @@
 - `version` is optional, so that older clients still work. To keep rule 6, even an up-to-date move without one is disputed if its guest has been at `from` before, was linked there, or is at a table after leaving ten different ones. It isn't disputed for a new guest in the group, a link between guests who have never had a table, or a guest whose table was deleted. Moves and links from before versions were added aren't remembered.
 - A host's verdict overrules another move, but not a pin or a reply. A settled dispute stays listed until it's deleted.
 - A wish is shown only to its author and the hosts. Repairs weigh everyone's, though a relative might work out from them which guests someone wants together or apart.
-- A repair may move a group with a child whose adult isn't attending. That child gets no seat, and counts as disturbed.
+- A repair may move a group with a child whose adult isn't attending. That child gets no seat and counts as disturbed, but doesn't make the repair `out_of_date`.
 - A repair gets no credit for meeting a wish that's broken now. A second or third repair isn't offered if one that costs no more moves just some of the same groups.
 - Wishes never block a move. They're deleted with either of their guests.
 - Meals are free text, `standard` by default, and are counted in lower case, without surrounding spaces, and however their accents were typed. The caterer sees that text. Unseated guests' meals are listed apart, and are in the total.

@@ -40,6 +40,8 @@ fn set_up_customer(name: Str) -> Customer {
   _ = family.move(family.uncle, late, none, long)
   _ = family.move(family.aunt, late, round, round)
   _ = family.move(family.aunt, late, round, round, version: 1)
+  marked = moving([(late, round, round)]).replace("}]", `,"repair":true}]`)
+  _ = family.aunt.post(family.at("moves"), marked)
   _ = family.wish(family.aunt, gran, "apart", late, "{name} quarrel")
   (first, second) = (family.add_guest("{name} first"), family.add_guest("{name} second"))
   kin = ["adult", "linked_to"].map(tie => {
@@ -653,5 +655,46 @@ test "a repair is refused while its table is full, and applied once there's room
       expect family.aunt.post(family.at("moves"), body).text_at("outcome") == outcome
       expect family.sitters() == "A Mom Kid Tot; B Ann"
     }
+  })
+}
+
+test "moves are a repair if any of them says so, and otherwise may overflow a table"
+    with scenarios {
+  mark = each("", `,"repair":false`, `,"repair":true`)
+  with_server(() => {
+    family = Family()
+    (a, b) = (family.add_table("A", 3), family.add_table("B", 1))
+    (ann, _) = (family.add_guest_at("Ann", a), family.add_three_at(a))
+    zed = family.add_guest_at("Zed", b)
+
+    // Only the last move, which goes nowhere, gets the mark.
+    body = moving([(ann, a, b), (zed, b, b)]).replace("}]", "{mark}}]")
+    reply = family.aunt.post(family.at("moves"), body)
+    if mark.ends_with("true") {
+      expect reply.text_at("error") == "out_of_date" and family.sitters() == "A Ann; B Zed"
+    } else {
+      expect reply.text_at("outcome") == "applied" and family.sitters() == "A Mom Kid Tot; B Zed"
+      expect reply.text_at("guests.0.table") == b and reply.text_at("guests.0.needs") == "room"
+    }
+  })
+}
+
+test "a repair that races a move for the last seat never costs its guest hers" with scenarios {
+  with_server(() => {
+    family = Family()
+    (a, b) = (family.add_table("A", 3), family.add_table("B", 1))
+    _ = family.add_guest_at("Ann", a)
+    _ = family.add_three_at(a)
+    (body, zed) = (family.first_repair(a), family.add_guest("Zed"))
+    (repair, _) = simulate(
+      only: [],
+      () => tasks.all(
+        () => family.aunt.post(family.at("moves"), body),
+        () => family.move(family.uncle, zed, none, b),
+      ),
+    )
+
+    ending = (repair.status(), family.sitters())
+    expect ending == (200, "A Mom Kid Tot; B Ann") or ending == (409, "A Ann; B Zed")
   })
 }

@@ -57,6 +57,8 @@ pub fn merge(edit chart: Chart, moves: [Move]) -> Outcome {
   // Either every move is made, or the chart doesn't change.
   claim if succeeds and result is :applied {
     are_made(chart, moves)
+      and after_moves(old chart, moves) returns after
+      and identical(chart, after)
   } else {
     identical(chart, old chart)
   }
@@ -72,6 +74,66 @@ pub fn merge(edit chart: Chart, moves: [Move]) -> Outcome {
   if moves.any(move => is_stale(move, chart.guests[move.guest])) { return :disputed }
   chart = moved
   :applied
+}
+
+// Nobody loses a seat, nobody who moves waits for room or for a table, and somebody gains a seat.
+spec fn is_improvement(before: Chart, after: Chart) -> Bool {
+  changes.unseats_nobody(before, after)
+    and every id, now in after.guests {
+      if before.guests.get(id)?.table != now.table and after.can_sit(now) { now.is_seated }
+    }
+    and any id, was in before.guests {
+      not was.is_seated and after.guests.get(id) is some(now) and now.is_seated
+    }
+}
+
+pub spec fn applies_as_repair(chart: Chart, moves: [Move]) -> Bool {
+  outcome_of(chart, moves) is :applied
+    and after_moves(chart, moves) returns after
+    and is_improvement(chart, after)
+}
+
+// Merges a repair's moves, but refuses them if they'd be disputed or no longer repair anything.
+pub fn merge_repair(edit chart: Chart, moves: [Move]) -> Outcome {
+  claim succeeds
+    == (are_allowed(old chart, moves)
+      and (are_made(old chart, moves) or applies_as_repair(old chart, moves)))
+  claim if succeeds {
+    result == outcome_of(old chart, moves) and result is not :disputed
+  }
+
+  claim if succeeds and result is :applied {
+    makes(old chart, chart, moves) and is_improvement(old chart, chart)
+  } else {
+    identical(chart, old chart)
+  }
+
+  var merged = copy chart
+  outcome = merge(edit merged, moves)
+  if outcome is :already_done { return outcome }
+  if outcome is :disputed or strands_anyone(chart, merged) or not seats_anyone(chart, merged) {
+    fail error.conflict(
+      "That repair is out of date, so ask for repairs again.",
+      code: "out_of_date",
+    )
+  }
+
+  chart = merged
+  outcome
+}
+
+// Whether a guest who had a seat, or who has moved and could take one, is left without.
+fn strands_anyone(before: Chart, after: Chart) -> Bool {
+  claim result or changes.unseats_nobody(before, after)
+
+  before.guests.any((id, was) => {
+    now = after.guests[id]
+    not now.is_seated and (was.is_seated or (now.table != was.table and after.can_sit(now)))
+  })
+}
+
+fn seats_anyone(before: Chart, after: Chart) -> Bool {
+  before.guests.any((id, was) => not was.is_seated and after.guests[id].is_seated)
 }
 
 // Without a version, a move could have been made during any of the guest's stays at `from`.

@@ -109,6 +109,60 @@ test "a guest who has left ten tables needs a version, and remembers no more" {
   expect chart.guests["ann"].trail.tables.size == 10
 }
 
+// Merges a repair, and returns its outcome or its refusal's code.
+fn take_repair(edit chart: Chart, repair: [Move]) -> Text {
+  before = copy chart
+  outcome = merge_repair(edit chart, repair) catch refusal {
+    expect chart == before
+    return refusal.client_code()
+  }
+
+  outcome.name
+}
+
+test "a repair that would be disputed is out of date, unless it's refused as any move would be" {
+  var chart = sketch("A3 ann mom+kid<+tot<; B1; C2")
+  repair = made_from(chart, "ann A B")
+  (step, code) = each(
+    (Step.move(:ann, :c), "out_of_date"),
+    (Step.pin(:ann, true), "pinned"),
+    (Step.answer(:ann, :declined), "not_attending"),
+    (Step.fold(:b), "no_such_table"),
+  )
+  take_step(edit chart, step)
+  expect take_repair(edit chart, repair) == code
+}
+
+test "a repair is out of date once those who waited have sat down" {
+  var chart = sketch("A3 ann mom+kid<+tot<; B1")
+  repair = made_from(chart, "ann A B")
+  reply(edit chart, "tot", :declined)
+  expect take_repair(edit chart, repair) == "out_of_date"
+  expect show(chart) == "A ann mom kid; B"
+}
+
+test "a repair that seats one guest can't leave another that it moves waiting" {
+  var chart = sketch("A1 ann bo cy; B1; C1 zed")
+  expect take_repair(edit chart, moves("bo A B, cy A {each("C", "-")}")) == "out_of_date"
+  expect take_repair(edit chart, moves("bo A B, cy A A")) == "applied"
+}
+
+test "a child whose adult has declined doesn't put a repair out of date" {
+  var chart = sketch("A1 ann mom+dad+kid<; B3")
+  repair = made_from(chart, "dad A B")
+  reply(edit chart, "mom", :declined)
+  expect take_repair(edit chart, repair) == "applied"
+  expect show(chart) == "A ann; B dad (kid)"
+}
+
+test "a repair is applied after other changes, even if its table has come to overflow" {
+  var chart = sketch("A3 ann mom+kid<+tot<; B1; - bo+cy")
+  repair = made_from(chart, "ann A B")
+  expect merge(edit chart, moves("bo - B")) == :applied
+  expect take_repair(edit chart, repair) == "applied"
+  expect show(chart) == "A mom kid tot; B ann (bo) (cy)"
+}
+
 // Whether the guest is where a relative or a link put them at some point in these charts. Being
 // added to a table, or losing a table that's deleted, isn't a move.
 fn was_moved(history: [Chart], id: GuestId) -> Bool {

@@ -87,7 +87,12 @@ fn save_merge(
   }
 
   var chart = access.chart(state, viewer)
-  outcome = merge.merge(edit chart, moves)
+  outcome = if is_repair {
+    merge.merge_repair(edit chart, moves)
+  } else {
+    merge.merge(edit chart, moves)
+  }
+
   guests = moves.map(move => GuestView(chart, move.guest))
   if outcome is :disputed {
     return Receipt { outcome, dispute: open_dispute(edit state, edit tx, viewer, moves), guests }
