@@ -1,5 +1,5 @@
 import random
-import ./sketch { moves, reply, sketch, wish }
+import ./sketch { moves, reply, show, sketch, wish }
 import ./wish as wishing { Kind }
 
 // Checks each move's version, and then leaves it out, so that a test can write just the tables.
@@ -54,6 +54,37 @@ test "a child whose adult has declined counts among the guests disturbed" {
   var chart = sketch("A1 bo mom+dad+kid<; B1")
   reply(edit chart, "mom", :declined)
   expect best(chart).unmarked() == moves("bo A B")
+}
+
+test "no repair is offered if the family would still wait" {
+  expect suggest(sketch("A4 a b c d mom+kid<+tot<; B1"), [], "A")
+    == Suggestions { overflow: 3, repairs: [], search_cut_short: false }
+}
+
+test "a table isn't emptied for a family that can never fit there" {
+  expect suggest(sketch("A3 a b c mom+kid<+tot<+baby<; B3"), [], "A")
+    == Suggestions { overflow: 4, repairs: [], search_cut_short: false }
+}
+
+test "no repair is offered if seating anyone would take five moves" {
+  expect offered(sketch("A5 a b c d e v+w+x+y+z; B4; C4"), []).is_empty()
+  expect best(sketch("A6 a b c d e v+w+x+y+z; B4; C4")).moves.size == 4
+}
+
+test "nobody is moved just to lessen the overflow" {
+  var chart = sketch("A4 a b c d mom+kid<+tot< eve; B2")
+  repair = best(chart)
+  expect (repair.moves.size, repair.disturbed.size, repair.overflow_left) == (1, 1, 3)
+  expect merge.merge_repair(edit chart, repair.unmarked()) == :applied
+  expect chart.guests["eve"].is_seated
+}
+
+test "three guests go to three tables, to make room for a family" {
+  var chart = sketch("A4 a b c d mom+kid<+tot<; B1; C1; D1")
+  repair = best(chart)
+  expect repair.moves.size == 3 and repair.overflow_left == 0
+  expect merge.merge_repair(edit chart, repair.unmarked()) == :applied
+  expect show(chart) == "A d mom kid tot; B a; C b; D c"
 }
 
 fn pinning(pinned: [Str], text: Str) -> Chart {
