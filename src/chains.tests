@@ -19,8 +19,26 @@ test "a chain passes through full tables" {
   expect find(groups + [pinned], [-4, 1, 1, 1, 1], 0).chains == [Chain { hops, cost: 10 }]
 }
 
-// Tries every arrangement that moves at most `most_hops` groups, and returns the least overflow of
-// table 0 with the least cost for it. Everyone who moves has to find a seat.
+// How many guests wait at table 0 once each group is at its place in `tables`. Those who moved
+// there sit first, and then each group that fits.
+fn left_waiting(groups: [Group], seats: [Int], tables: [Int]) -> Int {
+  var free = seats[0], queue = List<Group>(), left = 0
+  for index, group in groups {
+    if tables[index] != 0 { continue }
+    free -= if group.table == 0 { group.seated } else { group.size }
+    if group.table == 0 { queue.push(group) }
+  }
+
+  for group in queue {
+    needed = group.size - group.seated
+    if needed <= free { free -= needed } else { left += needed }
+  }
+
+  left
+}
+
+// Tries every arrangement that moves at most `most_hops` groups, and returns the fewest guests left
+// waiting at table 0 with the least cost for it. Everyone who moves has to find a seat.
 fn best_by_brute_force(groups: [Group], seats: [Int], most_hops: Int) -> (Int, Int) {
   var outcomes = List<(Int, Int)>()
   for arrangement in 0..seats.size.pow(groups.size) {
@@ -56,7 +74,7 @@ fn best_by_brute_force(groups: [Group], seats: [Int], most_hops: Int) -> (Int, I
         }
       }
 
-      outcomes.push((max(wanted[0] - seats[0], 0), moved + 4 * broken))
+      outcomes.push((left_waiting(groups, seats, tables), moved + 4 * broken))
     }
   }
 
@@ -104,10 +122,16 @@ fn room_after(groups: [Group], seats: [Int], hops: [Hop]) -> List<Int> {
   room
 }
 
-// The overflow that the first chain leaves at table 0, and its cost.
+fn waiting_after(groups: [Group], seats: [Int], hops: [Hop]) -> Int {
+  var tables = groups.map(group => Int(group.table))
+  for hop in hops { tables[hop.group] = hop.to }
+  left_waiting(groups, seats, tables)
+}
+
+// How many guests the first chain leaves waiting at table 0, and its cost.
 fn first_outcome(groups: [Group], seats: [Int], found: Found) -> (Int, Int) {
   first = found.chains.first() else Chain { hops: [], cost: 0 }
-  (max(-room_after(groups, seats, first.hops)[0], 0), first.cost)
+  (waiting_after(groups, seats, first.hops), first.cost)
 }
 
 test "the first chain is as good as any arrangement within four moves" (seed: u64) {
@@ -122,7 +146,7 @@ test "the first chain is as good as any arrangement within four moves" (seed: u6
     expect first_outcome(groups, seats, found) == (least_left, least_cost)
     for chain in found.chains {
       after = room_after(groups, seats, chain.hops)
-      expect max(-after[0], 0) == least_left
+      expect waiting_after(groups, seats, chain.hops) == least_left
       expect chain.hops.all(hop => hop.to == 0 or after[hop.to] >= 0)
     }
   }

@@ -33,11 +33,15 @@ spec fn harms_nobody(before: Chart, after: Chart) -> Bool {
 }
 
 pub fn suggest(chart: Chart, wishes: [(Text, Wish)], at: TableId) -> Suggestions {
-  // This holds because `try_out` checks each repair, and not because the search is proved.
+  // These hold because `try_out` checks each repair, and not because the search is proved.
   claim if succeeds {
     every repair in result.repairs {
       merge.after_moves(chart, repair.unmarked()) returns after and harms_nobody(chart, after)
     }
+  }
+
+  claim if succeeds {
+    every repair in result.repairs { merge.applies_as_repair(chart, repair.unmarked()) }
   }
 
   _ = chart.find_table(at)
@@ -103,6 +107,7 @@ fn groups_at_tables(chart: Chart, wishes: [(Text, Wish)]) -> (List<Group>, List<
 
 fn try_out(chart: Chart, wishes: [(Text, Wish)], at: TableId, moves: [Move]) -> Repair {
   claim merge.after_moves(chart, result.unmarked()) returns made and harms_nobody(chart, made)
+  claim merge.applies_as_repair(chart, result.unmarked())
 
   after = merge.after_moves(chart, moves) catch _ { panic("a suggested repair can be made") }
   if chart.guests.any((id, guest) => guest.is_seated and not after.guests[id].is_seated) {

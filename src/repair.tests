@@ -170,6 +170,13 @@ fn random_wishes(edit rng: random.Rng, chart: Chart, count: Size) -> List<(Text,
   })
 }
 
+// How many of the guests who waited at a table now have a seat, there or elsewhere.
+fn newly_seated(before: Chart, after: Chart, at: TableId) -> Int {
+  before.guests.count(
+    (id, was) => was.table == at and not was.is_seated and after.guests[id].is_seated
+  )
+}
+
 test "every repair can be submitted, helps, and harms nobody" (seed: u64) {
   var rng = random.new(seed)
   chart = random_chart(edit rng)
@@ -177,7 +184,8 @@ test "every repair can be submitted, helps, and harms nobody" (seed: u64) {
   for at, _ in chart.tables {
     for repair in suggest(chart, wishes, at).repairs {
       var after = copy chart
-      expect merge.merge(edit after, repair.unmarked()) == :applied
+      expect merge.merge_repair(edit after, repair.unmarked()) == :applied
+      expect newly_seated(chart, after, at) > 0
       expect after.overflow(at) < chart.overflow(at)
       expect chart.tables.all((other, _) => after.overflow(other) <= chart.overflow(other))
       for id, was in chart.guests {
@@ -192,7 +200,8 @@ test "every repair can be submitted, helps, and harms nobody" (seed: u64) {
   }
 }
 
-// The overflow that some moves leave at A, and their cost. It's none if they aren't a fair repair.
+// Ranks moves by how many they seat of those who wait at A, and then by their cost. The least is
+// the best, and it's none if they aren't a fair repair.
 fn score(chart: Chart, wishes: [(Text, Wish)], tried: [Move]) -> (Int, Int)? {
   after = merge.after_moves(chart, tried) catch _ { return none }
   if tried.any(move => move.to is some(to) and to != "A" and after.overflow(to) > 0) { return none }
@@ -207,7 +216,7 @@ fn score(chart: Chart, wishes: [(Text, Wish)], tried: [Move]) -> (Int, Int)? {
 
   broken =
     wishes.count(((_, made)) => made.standing(chart) is :met and made.standing(after) is not :met)
-  (after.overflow("A"), disturbed + 4 * broken)
+  (-newly_seated(chart, after, "A"), disturbed + 4 * broken)
 }
 
 // Every set of up to four moves that each take a different group to another table.
@@ -258,11 +267,13 @@ test "no set of up to four moves beats the first repair" (seed: u64) {
     expect not search_cut_short
 
     first = repairs.first()?.unmarked() else []
-    expect score(chart, wishes, first)
-      == sets_of_moves(chart).filter_map(set => score(chart, wishes, set)).min()
+    least = sets_of_moves(chart).filter_map(set => score(chart, wishes, set)).min()
+      else panic("moving nobody is fair")
+    expect score(chart, wishes, first) == least
     for repair in repairs {
       cost = repair.disturbed.size + 4 * repair.broken_wishes.size
-      expect score(chart, wishes, repair.unmarked()) == (repair.overflow_left, cost)
+      expect score(chart, wishes, repair.unmarked()) == (least.0, cost)
+      expect merge.after_moves(chart, repair.unmarked()).overflow("A") == repair.overflow_left
     }
   }
 }
