@@ -1,7 +1,7 @@
 # Notes
 
 ## Open questions
-- **Should a repair be offered if it seats nobody?** When a family of four waits for a table of three, the first repair moves everyone else away, which lessens the overflow and leaves the table empty. Here it's offered, with its `overflow_left`.
+- **Should a repair be offered if it moves a guest to another table that still overflows?** A table with two empty seats, where a family of three waits, could seat one more guest at no cost to anyone. Here that isn't offered, and rule 8 doesn't count it as a repair, since it puts that family further from a seat. It's applied if it's posted.
 
 ## Rules that must always hold
 1. Every attending guest has exactly one seat, or is on the unseated list.
@@ -11,10 +11,11 @@
 5. No table seats more guests than it has seats.
 6. Nobody's move is overwritten by a relative who hadn't seen it, unless a host says so.
 7. The caterer never sees a wish, and nobody outside the party sees anything of it.
-8. Unless the reply says that it was cut short, no repair of up to four moves is better than the first, counting wishes. With up to 200 guests, 20 tables and 100 wishes, no repair of one or two moves is better even then.
+8. Unless the reply says that it was cut short, no repair of up to four moves is better than the first, by how many of the table's waiting guests it seats, and then by guests disturbed and wishes broken. With up to 200 guests, 20 tables and 100 wishes, no repair of one or two moves is better even then.
 9. No reply to a relative depends on someone else's wish, except for repairs and the refusal of a party's 2,001st wish.
 10. The meal counts have each attending guest once, and nobody else.
 11. Taking a suggested repair never costs anyone a seat, however long ago it was suggested.
+12. Every repair that's offered, if posted at once, is applied and seats someone who was waiting.
 
 ## Other rules
 - A seat is a place at a table, and not a numbered chair. Only attending guests take seats or count as meals.

@@ -1,10 +1,13 @@
-// Searches for short chains of moves that relieve one table. It sees only numbers: tables and
-// groups are positions in their lists.
+// Searches for short chains of moves that seat the guests who wait at one table. It sees only
+// numbers: tables and groups are positions in their lists.
 //
 // A chain starts by moving a group out of that table, the source. Another move is only of use if it
 // mends a wish that the chain breaks, relieves a table that the chain crowds, or relieves the
 // source further. So the search takes those groups in turn, and tries each at every other table.
 // After that the group stays where it is, so that no set of moves is tried twice.
+//
+// That relies on how a chart gives out seats, to each waiting group in turn if it fits. So one more
+// empty seat, or one group fewer in the queue, never leaves more guests waiting.
 import ./wish { Kind }
 
 const max_hops = 4
@@ -25,21 +28,22 @@ pub data Group {
   size: Int,               // the guests who need a seat
   seated: Int,             // those of them who have one
   without_adult: Int = 0,  // attending children who can't sit, but would change tables too
+  turn: Int = 0,           // Of a table's waiting groups, the lowest is offered seats first.
   is_pinned: Bool,
   ties: List<Tie> = [],
 }
 
 fn Group.attending(self) -> Int { @size + @without_adult }
 
+fn Group.waiting(self) -> Int { @size - @seated }
+
 // The largest groups come first, and those that are alike come next to each other.
 fn Group.rank(self) -> (Int, Int, Int, Int) { (-@size, @seated, @without_adult, @ties.size) }
-
-fn Group.is_like(self, other: Group) -> Bool { @ties.is_empty() and @rank() == other.rank() }
 
 pub data Hop { group: Size, to: Size }
 pub data Chain { hops: List<Hop>, cost: Int }
 
-// The chains all leave the same overflow, which is the least found, and the cheapest comes first.
+// The chains all seat as many guests, which is the most found, and the cheapest comes first.
 pub data Found { chains: List<Chain>, is_cut_short: Bool }
 
 type Search {
@@ -48,13 +52,16 @@ type Search {
   movable: List<List<Size>>,  // each table's unpinned groups, largest first
   destinations: List<Size>,   // the source, the others from the emptiest, and the source again
   unavoidable: Int,           // the overflow that would be left with every other table full
-  empty_seats: Int,           // the source's, which are too few for any group that's waiting
+  fewest_waiting: List<Int>,  // for each overflow, the fewest guests that it could leave waiting
+  places: List<Size?>,        // each group's position in `queue`
   // The rest change as the search goes on.
   room: List<Int>,
+  queue: List<Int>,          // the seats that the source's groups wait for, in turn, or 0 once gone
+  queued: Int,               // their total
   decided: List<Size?>,      // each group's table, once it's known to move or to stay
   staying: List<Size> = [],  // the unpinned groups that stay, in the order that was decided
   hops: List<Hop> = [],
-  target: Int,  // the most overflow that a chain may leave
+  target: Int = 0,  // the most guests that a chain may leave waiting
   best: List<Chain> = [],
   steps_left: Int = 0,
 }
@@ -68,6 +75,12 @@ pub fn find(groups: [Group], room: [Int], source: Size, steps: Int = steps_per_l
 
   for edit indexes in movable { indexes.sort_by(index => groups[index].rank()) }
 
+  in_turn = List
+    .filled_by(groups.size, index => Size(index))
+    .filter(index => groups[index].table == source and groups[index].waiting() > 0)
+    .sorted_by(index => groups[index].turn)
+  queue = in_turn.map(index => groups[index].waiting())
+
   tables = List.filled_by(room.size, at => Size(at))
   var search = Search {
     groups,
@@ -75,12 +88,15 @@ pub fn find(groups: [Group], room: [Int], source: Size, steps: Int = steps_per_l
     movable,
     destinations: tables.sorted_by(at => (at != source, -room[at])) + [source],
     unavoidable: max(-room[source] - room.sum(free => max(free, 0)), 0),
-    empty_seats: room[source]
-      + groups.sum(group => if group.table == source { group.size - group.seated } else { 0 }),
+    fewest_waiting: round_up_to_groups(queue),
+    places: List.filled_by(groups.size, index => in_turn.find(index)),
     room,
+    queue,
+    queued: queue.sum(),
     decided: groups.map(group => if group.is_pinned { some(group.table) } else { none }),
-    target: -room[source] - 1,
   }
+
+  search.target = search.left_waiting() - 1
 
   var is_cut_short = false
   for length in 1..=max_hops {
@@ -98,7 +114,48 @@ fn is_ordinary_size(groups: [Group], table_count: Int) -> Bool {
   groups.size <= 200 and table_count <= 20 and groups.sum(group => group.ties.size) / 2 <= 100
 }
 
+// Rounds each number, from 0 to the total of `sizes`, up to the nearest total of some of them.
+fn round_up_to_groups(sizes: [Int]) -> List<Int> {
+  all = sizes.sum()
+  var rounded = List.filled_by(all + 1, number => if number == 0 { 0 } else { all })
+  for size in sizes {
+    for number in reverse 1..rounded.size {
+      rounded[number] = min(rounded[number], rounded[max(number - size, 0)] + size)
+    }
+  }
+
+  rounded
+}
+
 fn Search.overflow(self, at: Size) -> Int { max(-@room[at], 0) }
+
+// The source's seats that are left for its queue. It's negative if those who move there don't fit.
+fn Search.empty_seats(self) -> Int { @room[@source] + @queued }
+
+// How many guests the current chain leaves waiting at the source.
+fn Search.left_waiting(edit self) -> Int {
+  var empty = @empty_seats(), left = @queued
+  for needed in @queue {
+    if empty <= 0 { break }
+    @steps_left -= 1
+    if needed <= empty {
+      empty -= needed
+      left -= needed
+    }
+  }
+
+  left
+}
+
+// Whether moving one group is as good as moving the other. If they wait with a third between them,
+// it matters which of them leaves the queue.
+fn Search.are_alike(self, one: Size, other: Size) -> Bool {
+  if @places[one] is some(here) and @places[other] is some(there) and (here - there).abs() > 1 {
+    return false
+  }
+
+  @groups[one].ties.is_empty() and @groups[one].rank() == @groups[other].rank()
+}
 
 // Tries the current chain, and those that add to it. `cost_so_far` counts its guests, and the
 // wishes that it breaks between groups whose tables are decided.
@@ -140,7 +197,7 @@ fn Search.relieve(edit self, from: Size, hops_left: Size, cost_so_far: Int) {
     group = @movable[from][index]
     @steps_left -= 1
     if @decided[group] is not none { continue }
-    if not (previous is some(other) and @groups[group].is_like(@groups[other])) {
+    if not (previous is some(other) and @are_alike(group, other)) {
       if not @could_improve(hops_left, cost) { return }
       @try_moving(group, hops_left, cost)
     }
@@ -160,6 +217,7 @@ fn Search.try_moving(edit self, group: Size, hops_left: Size, cost_so_far: Int) 
   // just for a wish tries it last, and so takes a seat there only if no other table is as good.
   first = if @room[from] < 0 { 0 } else { 1 }
   @room[from] += size
+  @add_to_queue(group, -@groups[group].waiting())
   if @could_improve(hops_left - 1, cost + @cost_of_leaving(group, hops_left - 1)) {
     for index in first..first + @room.size {
       to = @destinations[index]
@@ -178,7 +236,14 @@ fn Search.try_moving(edit self, group: Size, hops_left: Size, cost_so_far: Int) 
   }
 
   @room[from] -= size
+  @add_to_queue(group, @groups[group].waiting())
   @decided[group] = none
+}
+
+fn Search.add_to_queue(edit self, group: Size, guests: Int) {
+  place = @places[group] else return
+  @queue[place] += guests
+  @queued += guests
 }
 
 // The cost of the wishes that a group breaks wherever it goes, with friends who can't follow.
@@ -225,7 +290,15 @@ fn Search.could_improve(edit self, hops_left: Int, cost: Int) -> Bool {
   }
 
   if hops_from_source < 0 { return false }
-  least_left = max(@overflow(@source) - hops_from_source * @groups[largest].size, @unavoidable)
+  least_overflow = max(@overflow(@source) - hops_from_source * @groups[largest].size, @unavoidable)
+  if least_overflow > @target { return false }
+
+  // Groups wait whole. Once no more can leave the source, the order of its queue says which.
+  var least_left = @fewest_waiting[least_overflow]
+  if hops_from_source == 0 and least_left <= @target {
+    least_left = max(least_left, @left_waiting())
+  }
+
   if least_left != @target { return least_left < @target }
   not @is_outdone(cost + elsewhere + max(@overflow(@source) - @target, 0))
 }
@@ -242,8 +315,8 @@ fn moves_all_of(hops: [Hop], part: [Hop]) -> Bool {
 
 // Keeps the current chain, if it's among the best so far.
 fn Search.consider(edit self, cost: Int) {
-  left = @overflow(@source)
-  if left > @target or (left > 0 and not @seats_newcomers()) { return }
+  left = @left_waiting()
+  if left > @target or @empty_seats() < 0 { return }
   if left < @target {
     @target = left
     @best.clear()
@@ -255,16 +328,4 @@ fn Search.consider(edit self, cost: Int) {
   @best.push(chain)
   @best.sort_by(kept => kept.cost)
   @best.truncate(max_chains)
-}
-
-// While the source still overflows, guests may only move there to seats that are really empty.
-fn Search.seats_newcomers(self) -> Bool {
-  var empty = @empty_seats
-  for hop in @hops {
-    group = @groups[hop.group]
-    if group.table == @source { empty += group.seated }
-    if hop.to == @source { empty -= group.size }
-  }
-
-  empty >= 0
 }

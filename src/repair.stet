@@ -93,6 +93,13 @@ fn groups_at_tables(chart: Chart, wishes: [(Text, Wish)]) -> (List<Group>, List<
     if guest.is_seated { groups[guest.group].seated += 1 }
   }
 
+  // A group's turn comes with its first guest who has no seat, even a child who can't take one.
+  for turn, guest in reverse chart.guests.values() {
+    if guest.is_attending() and not guest.is_seated and groups.has(guest.group) {
+      groups[guest.group].turn = turn
+    }
+  }
+
   for (_, wish) in wishes {
     (first, second) = (chart.guests[wish.first].group, chart.guests[wish.second].group)
     if first == second or wish.standing(chart) is not :met { continue }
@@ -109,10 +116,12 @@ fn try_out(chart: Chart, wishes: [(Text, Wish)], at: TableId, moves: [Move]) -> 
   claim merge.after_moves(chart, result.unmarked()) returns made and harms_nobody(chart, made)
   claim merge.applies_as_repair(chart, result.unmarked())
 
-  after = merge.after_moves(chart, moves) catch _ { panic("a suggested repair can be made") }
-  if chart.guests.any((id, guest) => guest.is_seated and not after.guests[id].is_seated) {
-    panic("a suggested repair costs nobody their seat")
+  var after = copy chart
+  outcome = merge.merge_repair(edit after, moves) catch _ {
+    panic("a suggested repair isn't refused")
   }
+
+  if outcome is not :applied { panic("a suggested repair moves somebody") }
 
   disturbed = chart.guests.filter(
     (id, guest) => guest.is_attending() and after.guests[id].table != guest.table
