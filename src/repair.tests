@@ -1,4 +1,5 @@
 import random
+import ./chart as charts { Card, Company }
 import ./sketch { moves, reply, show, sketch, wish }
 import ./wish as wishing { Kind }
 
@@ -258,22 +259,82 @@ fn small_chart(edit rng: random.Rng) -> Chart {
   chart
 }
 
+fn expect_best_repairs(chart: Chart, wishes: [(Text, Wish)]) {
+  Suggestions { repairs, search_cut_short, .. } = suggest(chart, wishes, "A")
+  expect not search_cut_short
+
+  first = repairs.first()?.unmarked() else []
+  least = sets_of_moves(chart).filter_map(set => score(chart, wishes, set)).min()
+    else panic("moving nobody is fair")
+  expect score(chart, wishes, first) == least
+  for repair in repairs {
+    cost = repair.disturbed.size + 4 * repair.broken_wishes.size
+    expect score(chart, wishes, repair.unmarked()) == (least.0, cost)
+    expect merge.after_moves(chart, repair.unmarked()).overflow("A") == repair.overflow_left
+  }
+}
+
 test "no set of up to four moves beats the first repair" (seed: u64) {
   var rng = random.new(seed)
   for wish_count in [0, 0, 2, 4, 6, 8, 12, 20] {
     chart = small_chart(edit rng)
-    wishes = random_wishes(edit rng, chart, wish_count)
-    Suggestions { repairs, search_cut_short, .. } = suggest(chart, wishes, "A")
-    expect not search_cut_short
-
-    first = repairs.first()?.unmarked() else []
-    least = sets_of_moves(chart).filter_map(set => score(chart, wishes, set)).min()
-      else panic("moving nobody is fair")
-    expect score(chart, wishes, first) == least
-    for repair in repairs {
-      cost = repair.disturbed.size + 4 * repair.broken_wishes.size
-      expect score(chart, wishes, repair.unmarked()) == (least.0, cost)
-      expect merge.after_moves(chart, repair.unmarked()).overflow("A") == repair.overflow_left
-    }
+    expect_best_repairs(chart, random_wishes(edit rng, chart, wish_count))
   }
+}
+
+// Many groups wait at A, and their guests are mixed together on the guest list.
+fn chart_with_queue(edit rng: random.Rng) -> Chart {
+  var chart = sketch("A{3 + rng.below(6)} a; B{1 + rng.below(6)} b")
+  for count in 0..16 {
+    (id, other) = (GuestId("guest{count}"), chart.guests.keys()[rng.below(chart.guests.size)])
+    company: Company = if count < 5 {
+      :alone
+    } else if chart.guests[other].adult is none and rng.below(2) == 0 {
+      :child_of(other)
+    } else {
+      :linked_to(other)
+    }
+
+    chart.add_guest(id, Card { name: "Guest", reply: :attending }, company)
+  }
+
+  var ids = chart.guests.keys()
+  rng.shuffle(edit ids)
+  for id in ids {
+    if chart.guests[id].table is none {
+      chart.make_moves([Move { guest: id, from: none, to: "A" }])
+    }
+
+    if rng.below(10) == 0 { chart.set_pinned(id, true) }
+    if rng.below(8) == 0 { reply(edit chart, id, :declined) }
+  }
+
+  chart
+}
+
+test "no set of moves beats the first repair, whatever order the groups wait in" (seed: u64) {
+  var rng = random.new(seed)
+  for wish_count in [0, 0, 0, 3] {
+    chart = chart_with_queue(edit rng)
+    expect_best_repairs(chart, random_wishes(edit rng, chart, wish_count))
+  }
+}
+
+test "of two couples who wait, the one that moves is the one that lets more guests sit" {
+  // Four seats come free. If the first couple left, the family of three would take them.
+  chart = pinning(["mom", "e"], "A4 x+y+z a+b mom+kid<+tot< c+d e+f; B5")
+  expect best(chart).unmarked() == moves("x A B, c A B")
+}
+
+test "a child who can't sit still holds their group's place in the queue" {
+  var chart = sketch("A2 x+y mom+kid< ann+bo; B3")
+  chart.add_guest("dad", Card { name: "Dad", reply: :attending }, :linked_to("mom"))
+  reply(edit chart, "mom", :declined)
+  chart.set_pinned("ann", true)
+  expect best(chart).unmarked() == moves("x A B, dad A B")
+
+  // Dad would now take one of the two seats, so it's better to move the couple.
+  chart.set_pinned("ann", false)
+  chart.set_pinned("dad", true)
+  expect offered(chart, []).map(repair => repair.unmarked()) == [moves("ann A B")]
 }

@@ -16,7 +16,7 @@ data NewGuest is Json {
 }
 
 data NewWish is Json { kind: Text = "apart", first: Text, second: Text, note: Text }
-data Move { guest: Text, from: Text?, to: Text, version: Int? = none }
+data Move { guest: Text, from: Text?, to: Text, version: Int? = none, repair: Bool = false }
 Move is Json { writes_null = true }
 data Moves is Json { moves: List<Move> }
 data Suggestions is Json { repairs: List<Moves> }
@@ -111,6 +111,33 @@ fn repair_among_friends(party: Party, guest_count: Size, table_count: Size, wish
   party.submit(repair.moves, "applied")
 }
 
+// Each chain takes longest to judge when a long queue waits for empty seats that it can't use.
+fn repair_long_queue(party: Party, guest_count: Size, table_count: Size) {
+  tables = List.filled_by(table_count, at => {
+    party.add(
+      "tables",
+      if at == 0 { `{"name":"Tiny","seats":1}` } else { `{"name":"Pair","seats":2}` },
+    )
+  })
+
+  var queue = List<Move>()
+  for i in 0..guest_count / 5 * 2 {
+    guest = party.add("guests", json.encode(NewGuest { name: "n" }))
+    for _ in 0..1 + i % 2 {
+      _ = party.add("guests", json.encode(NewGuest { name: "n", linked_to: guest }))
+    }
+
+    queue.push(Move { guest, from: none, to: tables[0] })
+  }
+
+  for batch in queue.chunks(50) { party.submit(batch, "applied") }
+
+  var since = Clock.monotonic()
+  repair = party.repairs(tables[0])[0]
+  lap(edit since, "a repair for a queue of {guest_count}")
+  party.submit(repair.moves, "applied")
+}
+
 fn main() {
   url = settings.url("URL") else panic("URL isn't set")
   var api = web.Client { site: web.site(url) }, server = start()
@@ -177,6 +204,8 @@ fn main() {
   for (guest_count, table_count, wish_count) in [(200, 20, 100), (1_000, 200, 2_000)] {
     party.id = party.api.post_json<Made>("/parties", `{"name":"Friends"}`).id
     repair_among_friends(party, guest_count, table_count, wish_count)
+    party.id = party.api.post_json<Made>("/parties", `{"name":"A queue"}`).id
+    repair_long_queue(party, guest_count, table_count)
   }
 
   // On Windows, :term is a kill.
