@@ -77,7 +77,7 @@ pub fn merge(edit chart: Chart, moves: [Move]) -> Outcome {
 }
 
 // Nobody loses a seat, nobody who moves waits for room or for a table, and somebody gains a seat.
-spec fn is_improvement(before: Chart, after: Chart) -> Bool {
+pub spec fn is_improvement(before: Chart, after: Chart) -> Bool {
   changes.unseats_nobody(before, after)
     and every id, now in after.guests {
       if before.guests.get(id)?.table != now.table and after.can_sit(now) { now.is_seated }

@@ -70,12 +70,14 @@ fn save_merge(
       }
   }
 
-  // However old a repair is, it costs nobody their seat, and opens no dispute.
+  // However old a repair is, it costs nobody their seat, and opens no dispute. It's only applied
+  // if it still helps.
   claim if succeeds and is_repair {
     (old state).saved_chart(viewer.party_id()) is some(was)
       and state.saved_chart(viewer.party_id()) is some(now)
       and changes.unseats_nobody(was, now)
       and identical(state.disputes, (old state).disputes)
+      and if result.outcome is :applied { merge.is_improvement(was, now) }
   }
 
   // Disputed moves are kept for a host.
