@@ -1,7 +1,7 @@
 # Notes
 
 ## Open questions
-- **Should a repair be offered if it moves a guest to another table that still overflows?** A table with two empty seats, where a family of three waits, could seat one more guest at no cost to anyone. Here that isn't offered, and rule 8 doesn't count it as a repair, since it puts that family further from a seat. It's applied if it's posted.
+None.
 
 ## Rules that must always hold
 1. Every attending guest has exactly one seat, or is on the unseated list.
@@ -12,10 +12,16 @@
 6. Nobody's move is overwritten by a relative who hadn't seen it, unless a host says so.
 7. The caterer never sees a wish, and nobody outside the party sees anything of it.
 8. Unless the reply says that it was cut short, no repair of up to four moves is better than the first, by how many of the table's waiting guests it seats, and then by guests disturbed and wishes broken. With up to 200 guests, 20 tables and 100 wishes, no repair of one or two moves is better even then.
-9. No reply to a relative depends on someone else's wish, except for repairs and the refusal of a party's 2,001st wish.
+9. No reply to a relative depends on someone else's wish, except for repairs, plans and the refusal of a party's 2,001st wish.
 10. The meal counts have each attending guest once, and nobody else.
 11. Taking a suggested repair never costs anyone a seat, however long ago it was suggested.
 12. Every repair that's offered, if posted at once, is applied and seats someone who was waiting.
+13. Taking a plan never moves or unseats anyone who has a seat, however long ago it was suggested.
+14. Every plan that has moves, if posted at once, is applied, and seats exactly the guests that it lists, where it lists them.
+15. A plan places only groups that have no pin and no member with a seat. It seats everyone in them who can sit, at tables that don't overflow once it's made.
+16. Unless the reply says that it was cut short, no plan is better: by guests seated, then `apart` wishes broken, then wishes met, and then overflow if every awaited guest accepted. It's never cut short with up to six groups to place and six tables, or three groups and twenty tables.
+17. No plan leaves out a group that could simply be added. With up to 200 guests, 20 tables and 100 wishes, none is bettered by changing one group's place or exchanging two groups' places, where being left out is a place.
+18. The same chart and wishes always give the same plan.
 
 ## Other rules
 - A seat is a place at a table, and not a numbered chair. Only attending guests take seats or count as meals.
@@ -28,12 +34,16 @@
 - Replies, meals and names aren't disputed: the latest edit of each field wins.
 - `version` is optional, so that older clients still work. To keep rule 6, even an up-to-date move without one is disputed if its guest has been at `from` before, was linked there, or is at a table after leaving ten different ones. It isn't disputed for a new guest in the group, a link between guests who have never had a table, or a guest whose table was deleted. Moves and links from before versions were added aren't remembered.
 - A host's verdict overrules another move, but not a pin or a reply. A settled dispute stays listed until it's deleted.
-- A wish is shown only to its author and the hosts. Repairs weigh everyone's, though a relative might work out from them which guests someone wants together or apart.
+- A wish is shown only to its author and the hosts. Repairs and plans weigh everyone's, though a relative might work out from them which guests someone wants together or apart.
 - A repair may move a group with a child whose adult isn't attending. That child gets no seat and counts as disturbed, but doesn't make the repair `out_of_date`.
+- No repair is offered that moves a guest to another table that still overflows, even to an empty seat there, and rule 8 doesn't count that as a repair. It's applied if it's posted.
 - A repair gets no credit for meeting a wish that's broken now. A second or third repair isn't offered if one that costs no more moves just some of the same groups.
+- A plan judges wishes as `GET /wishes` does. One is neither met nor broken while either guest has no table or can't sit, and a guest who waits for room counts as being at that table.
+- When a plan supposes that every awaited guest accepts, it counts a child whose adult is awaited, but not one whose adult has declined.
+- A request that's marked as both a plan and a repair is a plan. Once part of a plan is taken, the whole of it is `out_of_date`, but its other moves can still be posted.
 - Wishes never block a move. They're deleted with either of their guests.
 - Meals are free text, `standard` by default, and are counted in lower case, without surrounding spaces, and however their accents were typed. The caterer sees that text. Unseated guests' meals are listed apart, and are in the total.
 - An invitation works once, for 14 days, and only while whoever made it is a host.
 - A helper who leaves takes their wishes and disputes along. The last host can't leave or step down, and if they close their account, the party is deleted.
-- A member can have started 20 parties. A party can have 1,000 guests, 200 tables, 2,000 wishes, 1,000 disputes, 100 helpers and 100 unused invitations. A request has up to 50 moves, a name 200 bytes and a note 1,000.
+- A member can have started 20 parties. A party can have 1,000 guests, 200 tables, 2,000 wishes, 1,000 disputes, 100 helpers and 100 unused invitations. A request has up to 50 moves, or 1,000 if it's a plan, a name 200 bytes and a note 1,000.
 - The limit on wishes is for the whole party, though a relative who reaches it can work out how many the others have.
