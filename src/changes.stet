@@ -26,6 +26,14 @@ pub spec fn unseats_nobody(before: Chart, after: Chart) -> Bool {
   }
 }
 
+pub spec fn keeps_sitters_in_place(before: Chart, after: Chart) -> Bool {
+  every id, was in before.guests {
+    if was.is_seated {
+      after.guests.get(id) is some(now) and now.is_seated and now.table == was.table
+    }
+  }
+}
+
 // No table changes, and no guest is deleted, pinned, unpinned, relinked or given another adult.
 pub spec fn keeps_arrangements(before: Chart, after: Chart) -> Bool {
   identical(after.tables, before.tables) and every id, was in before.guests {

@@ -42,6 +42,7 @@ fn set_up_customer(name: Str) -> Customer {
   _ = family.move(family.aunt, late, round, round, version: 1)
   marked = moving([(late, round, round)]).replace("}]", `,"repair":true}]`)
   _ = family.aunt.post(family.at("moves"), marked)
+  _ = family.aunt.post(family.at("moves"), marked.replace("repair", "plan"))
   _ = family.wish(family.aunt, gran, "apart", late, "{name} quarrel")
   (first, second) = (family.add_guest("{name} first"), family.add_guest("{name} second"))
   kin = ["adult", "linked_to"].map(tie => {
@@ -696,5 +697,35 @@ test "a repair that races a move for the last seat never costs its guest hers" w
 
     ending = (repair.status(), family.sitters())
     expect ending == (200, "A Mom Kid Tot; B Ann") or ending == (409, "A Ann; B Zed")
+  })
+}
+
+test "moves are a plan if any of them says so, even if they're a repair too" with scenarios {
+  mark = each(`"plan":false`, `"plan":true`, `"repair":true,"plan":true`)
+  with_server(() => {
+    family = Family()
+    (a, b) = (family.add_table("A", 1), family.add_table("B", 2))
+    (ann, bo) = (family.add_guest_at("Ann", a), family.add_guest("Bo"))
+    body = moving([(ann, a, b), (bo, none, b)]).replace("}]", ",{mark}}]")
+    reply = family.aunt.post(family.at("moves"), body)
+    if mark.ends_with("true") {
+      expect reply.text_at("error") == "out_of_date" and reply.contains("ask for a plan again")
+      expect family.sitters() == "A Ann; B"
+    } else {
+      expect reply.text_at("outcome") == "applied" and family.sitters() == "A; B Ann Bo"
+    }
+  })
+}
+
+test "a plan has up to 1,000 moves, and any other request up to 50" with scenarios {
+  (mark, limit) = each((`"plan":false`, 50), (`"repair":true`, 50), (`"plan":true`, 1_000))
+  with_server(() => {
+    family = Family()
+    (round, ann) = (family.add_table("Round", 1), family.add_guest("Ann"))
+    for (count, status) in [(limit + 1, 400), (limit, 200)] {
+      move: (Str, Str?, Str?) = (ann, none, round)
+      body = moving(List.filled(count, move)).replace("}]", ",{mark}}]")
+      expect family.aunt.post(family.at("moves"), body).status() == status
+    }
   })
 }

@@ -87,17 +87,25 @@ pub spec fn is_improvement(before: Chart, after: Chart) -> Bool {
     }
 }
 
-pub spec fn applies_as_repair(chart: Chart, moves: [Move]) -> Bool {
+// What moves were suggested as, and what their sender is told once they no longer help.
+pub table Suggestion | advice: error.Sentence {
+  repair             | "That repair is out of date, so ask for repairs again."
+  plan               | "That plan is out of date, so ask for a plan again."
+}
+
+pub spec fn applies_as(kind: Suggestion, chart: Chart, moves: [Move]) -> Bool {
   outcome_of(chart, moves) is :applied
     and after_moves(chart, moves) returns after
     and is_improvement(chart, after)
+    and if kind is :plan { changes.keeps_sitters_in_place(chart, after) }
 }
 
-// Merges a repair's moves, but refuses them if they'd be disputed or no longer repair anything.
-pub fn merge_repair(edit chart: Chart, moves: [Move]) -> Outcome {
+// Merges suggested moves, but refuses them if they'd be disputed or no longer help, or if they're a
+// plan that would move a guest who has a seat.
+pub fn merge_suggestion(edit chart: Chart, moves: [Move], kind: Suggestion) -> Outcome {
   claim succeeds
     == (are_allowed(old chart, moves)
-      and (are_made(old chart, moves) or applies_as_repair(old chart, moves)))
+      and (are_made(old chart, moves) or applies_as(kind, old chart, moves)))
   claim if succeeds {
     result == outcome_of(old chart, moves) and result is not :disputed
   }
@@ -108,14 +116,16 @@ pub fn merge_repair(edit chart: Chart, moves: [Move]) -> Outcome {
     identical(chart, old chart)
   }
 
+  claim if kind is :plan { changes.keeps_sitters_in_place(old chart, chart) }
+
   var merged = copy chart
   outcome = merge(edit merged, moves)
   if outcome is :already_done { return outcome }
-  if outcome is :disputed or strands_anyone(chart, merged) or not seats_anyone(chart, merged) {
-    fail error.conflict(
-      "That repair is out of date, so ask for repairs again.",
-      code: "out_of_date",
-    )
+  if outcome is :disputed
+      or strands_anyone(chart, merged)
+      or not seats_anyone(chart, merged)
+      or (kind is :plan and moves_any_sitter(chart, merged)) {
+    fail error.conflict(kind.advice, code: "out_of_date")
   }
 
   chart = merged
@@ -134,6 +144,10 @@ fn strands_anyone(before: Chart, after: Chart) -> Bool {
 
 fn seats_anyone(before: Chart, after: Chart) -> Bool {
   before.guests.any((id, was) => not was.is_seated and after.guests[id].is_seated)
+}
+
+fn moves_any_sitter(before: Chart, after: Chart) -> Bool {
+  before.guests.any((id, was) => was.is_seated and after.guests[id].table != was.table)
 }
 
 // Without a version, a move could have been made during any of the guest's stays at `from`.

@@ -109,15 +109,19 @@ test "a guest who has left ten tables needs a version, and remembers no more" {
   expect chart.guests["ann"].trail.tables.size == 10
 }
 
-// Merges a repair, and returns its outcome or its refusal's code.
-fn take_repair(edit chart: Chart, repair: [Move]) -> Text {
+// Merges suggested moves, and returns their outcome or their refusal's code.
+fn take_suggestion(edit chart: Chart, suggested: [Move], kind: Suggestion) -> Text {
   before = copy chart
-  outcome = merge_repair(edit chart, repair) catch refusal {
+  outcome = merge_suggestion(edit chart, suggested, kind) catch refusal {
     expect chart == before
     return refusal.client_code()
   }
 
   outcome.name
+}
+
+fn take_repair(edit chart: Chart, repair: [Move]) -> Text {
+  take_suggestion(edit chart, repair, :repair)
 }
 
 test "a repair that would be disputed is out of date, unless it's refused as any move would be" {
@@ -161,6 +165,31 @@ test "a repair is applied after other changes, even if its table has come to ove
   expect merge(edit chart, moves("bo - B")) == :applied
   expect take_repair(edit chart, repair) == "applied"
   expect show(chart) == "A mom kid tot; B ann (bo) (cy)"
+}
+
+test "a plan is refused as a repair is, and also once a guest whom it moves has a seat" {
+  var chart = sketch("A1 ann bo; B1; C1; - cy")
+  plan = made_from(chart, "bo A B")
+  (step, code) = each(
+    (Step.answer(:ann, :declined), "out_of_date"),
+    (Step.move(:cy, :b), "out_of_date"),
+    (Step.move(:bo, none), "out_of_date"),
+    (Step.answer(:bo, :declined), "not_attending"),
+    (Step.pin(:bo, true), "pinned"),
+    (Step.fold(:b), "no_such_table"),
+    (Step.move(:bo, :b), "already_done"),
+    (Step.move(:cy, :c), "applied"),
+  )
+  take_step(edit chart, step)
+  expect take_suggestion(edit chart, plan, :plan) == code
+}
+
+test "a plan doesn't move a guest who has sat down, even if it would seat someone else" {
+  var chart = sketch("A1 ann bo; B2; - cy")
+  suggested = made_from(chart, "bo A B, cy - B")
+  reply(edit chart, "ann", :declined)
+  expect take_suggestion(edit chart, suggested, :plan) == "out_of_date"
+  expect take_suggestion(edit chart, suggested, :repair) == "applied"
 }
 
 // Whether the guest is where a relative or a link put them at some point in these charts. Being

@@ -9,12 +9,16 @@ import ./access { Viewer }
 import ./changes
 import ./chart as charts { Chart, GuestId, Move, TableId }
 import ./chart_view { GuestView }
-import ./merge { Outcome }
+import ./merge { Outcome, Suggestion }
 import ./repair { Suggestions }
 import ./state { database, Dispute, State, Verdict }
 
 pub fn add_routes(edit router: http.Router<Text>) {
-  router.write("POST /parties/:party/moves", submit)
+  // This leaves room for the longest plan, even if its JSON is indented.
+  router.with(http.Options { max_body: 1 << 20 }, group => {
+    group.write("POST /parties/:party/moves", submit)
+  })
+
   router.read("GET /parties/:party/tables/:id/repairs", suggest_repairs)
   router.read("GET /parties/:party/disputes", list_disputes)
   router.write("POST /parties/:party/disputes/:id/verdict", settle)
@@ -28,9 +32,18 @@ data SentMove {
   to: TableId??,
   version: Int?,
   repair: Bool = false,
+  plan: Bool = false,
 }
 
-type SentMoves = List<SentMove> where 1 <= it.size <= 50
+fn marked_as(moves: [SentMove]) -> Suggestion? {
+  if moves.any(move => move.plan) { return :plan }
+  if moves.any(move => move.repair) { :repair } else { none }
+}
+
+type SentMoves = List<SentMove>
+  where 1 <= it.size <= 1_000 and (it.size <= 50 or marked_as(it) == :plan),
+    "must have 1 to 50 items, or up to 1,000 in a plan"
+
 data Submission is Json { moves: SentMoves }
 data Receipt is Json { outcome: Outcome, dispute: Text?, guests: List<GuestView> }
 
@@ -42,10 +55,10 @@ fn submit(caller: SignedIn<Text>, request: Request, party: Str, sent: Submission
     version: move.version,
   })
 
-  is_repair = sent.moves.any(move => move.repair)
+  suggestion = marked_as(sent.moves)
   database.write(request, caller, (state, tx) => {
     viewer = access.writer_for(state, tx, party, :plan)
-    receipt = save_merge(edit state, edit tx, viewer, moves, is_repair)
+    receipt = save_merge(edit state, edit tx, viewer, moves, suggestion)
     http.json_of(if receipt.outcome is :disputed { 202 } else { 200 }, receipt)
   })
 }
@@ -55,7 +68,7 @@ fn save_merge(
   edit tx: Tx,
   viewer: Viewer,
   moves: [Move],
-  is_repair: Bool,
+  suggestion: Suggestion?,
 ) -> Receipt {
   // What's saved is the merge of these moves into the saved chart, and the receipt says how it
   // went.
@@ -70,14 +83,21 @@ fn save_merge(
       }
   }
 
-  // However old a repair is, it costs nobody their seat, and opens no dispute. It's only applied
-  // if it still helps.
-  claim if succeeds and is_repair {
+  // However old a suggestion is, it costs nobody their seat, and opens no dispute. It's only
+  // applied if it still helps.
+  claim if succeeds and suggestion is not none {
     (old state).saved_chart(viewer.party_id()) is some(was)
       and state.saved_chart(viewer.party_id()) is some(now)
       and changes.unseats_nobody(was, now)
       and identical(state.disputes, (old state).disputes)
       and if result.outcome is :applied { merge.is_improvement(was, now) }
+  }
+
+  // However old a plan is, everyone who has a seat keeps it, at the same table.
+  claim if succeeds and suggestion == :plan {
+    (old state).saved_chart(viewer.party_id()) is some(was)
+      and state.saved_chart(viewer.party_id()) is some(now)
+      and changes.keeps_sitters_in_place(was, now)
   }
 
   // Disputed moves are kept for a host.
@@ -89,8 +109,8 @@ fn save_merge(
   }
 
   var chart = access.chart(state, viewer)
-  outcome = if is_repair {
-    merge.merge_repair(edit chart, moves)
+  outcome = if suggestion is some(kind) {
+    merge.merge_suggestion(edit chart, moves, kind)
   } else {
     merge.merge(edit chart, moves)
   }

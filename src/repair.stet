@@ -41,7 +41,7 @@ pub fn suggest(chart: Chart, wishes: [(Text, Wish)], at: TableId) -> Suggestions
   }
 
   claim if succeeds {
-    every repair in result.repairs { merge.applies_as_repair(chart, repair.unmarked()) }
+    every repair in result.repairs { merge.applies_as(:repair, chart, repair.unmarked()) }
   }
 
   _ = chart.find_table(at)
@@ -114,10 +114,10 @@ fn groups_at_tables(chart: Chart, wishes: [(Text, Wish)]) -> (List<Group>, List<
 
 fn try_out(chart: Chart, wishes: [(Text, Wish)], at: TableId, moves: [Move]) -> Repair {
   claim merge.after_moves(chart, result.unmarked()) returns made and harms_nobody(chart, made)
-  claim merge.applies_as_repair(chart, result.unmarked())
+  claim merge.applies_as(:repair, chart, result.unmarked())
 
   var after = copy chart
-  outcome = merge.merge_repair(edit after, moves) catch _ {
+  outcome = merge.merge_suggestion(edit after, moves, :repair) catch _ {
     panic("a suggested repair isn't refused")
   }
 

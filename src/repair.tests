@@ -76,7 +76,7 @@ test "nobody is moved just to lessen the overflow" {
   var chart = sketch("A4 a b c d mom+kid<+tot< eve; B2")
   repair = best(chart)
   expect (repair.moves.size, repair.disturbed.size, repair.overflow_left) == (1, 1, 3)
-  expect merge.merge_repair(edit chart, repair.unmarked()) == :applied
+  expect merge.merge_suggestion(edit chart, repair.unmarked(), :repair) == :applied
   expect chart.guests["eve"].is_seated
 }
 
@@ -84,7 +84,7 @@ test "three guests go to three tables, to make room for a family" {
   var chart = sketch("A4 a b c d mom+kid<+tot<; B1; C1; D1")
   repair = best(chart)
   expect repair.moves.size == 3 and repair.overflow_left == 0
-  expect merge.merge_repair(edit chart, repair.unmarked()) == :applied
+  expect merge.merge_suggestion(edit chart, repair.unmarked(), :repair) == :applied
   expect show(chart) == "A d mom kid tot; B a; C b; D c"
 }
 
@@ -185,7 +185,7 @@ test "every repair can be submitted, helps, and harms nobody" (seed: u64) {
   for at, _ in chart.tables {
     for repair in suggest(chart, wishes, at).repairs {
       var after = copy chart
-      expect merge.merge_repair(edit after, repair.unmarked()) == :applied
+      expect merge.merge_suggestion(edit after, repair.unmarked(), :repair) == :applied
       expect newly_seated(chart, after, at) > 0
       expect after.overflow(at) < chart.overflow(at)
       expect chart.tables.all((other, _) => after.overflow(other) <= chart.overflow(other))
