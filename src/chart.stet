@@ -98,6 +98,10 @@ pub fn Chart.find_table(self, id: TableId) -> read Table {
   @tables.get(id) else fail error.new(404, "There's no such table.", code: "no_such_table")
 }
 
+pub fn Chart.table_position(self, at: TableId) -> Size {
+  @tables.position(at) else panic("the table is on the chart")
+}
+
 // A child can't be given a seat unless their adult is coming too.
 pub fn Chart.can_sit(self, guest: Guest) -> Bool {
   if not guest.is_attending() { return false }

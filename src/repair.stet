@@ -49,7 +49,7 @@ pub fn suggest(chart: Chart, wishes: [(Text, Wish)], at: TableId) -> Suggestions
   var room: List<Int> = chart.tables.map((_, found) => Int(found.seats))
   for group in groups { room[group.table] -= group.size }
 
-  found = chains.find(groups, room, table_position(chart, at))
+  found = chains.find(groups, room, chart.table_position(at))
   repairs = found.chains.map(chain => {
     moves = chain.hops.map(hop => Move {
       guest: leaders[hop.group],
@@ -64,10 +64,6 @@ pub fn suggest(chart: Chart, wishes: [(Text, Wish)], at: TableId) -> Suggestions
   Suggestions { overflow: chart.overflow(at), repairs, search_cut_short: found.is_cut_short }
 }
 
-fn table_position(chart: Chart, at: TableId) -> Size {
-  chart.tables.position(at) else panic("the table is on the chart")
-}
-
 // Returns the groups that need seats at some table, and a guest to name each by.
 fn groups_at_tables(chart: Chart, wishes: [(Text, Wish)]) -> (List<Group>, List<GuestId>) {
   var groups = Map<Int, Group>(), leaders = List<GuestId>()
@@ -77,7 +73,7 @@ fn groups_at_tables(chart: Chart, wishes: [(Text, Wish)]) -> (List<Group>, List<
     if not groups.has(guest.group) {
       members = chart.guests.filter((_, other) => other.group == guest.group)
       groups[guest.group] = Group {
-        table: table_position(chart, at),
+        table: chart.table_position(at),
         size: 0,
         seated: 0,
         without_adult: members.count(

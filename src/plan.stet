@@ -1,0 +1,175 @@
+// Suggests a plan that seats the guests who have no seat. placing.stet proposes it, and it's then
+// tried on a copy of the chart, by the same code that takes a posted plan.
+import format { Flat }
+import json { Json }
+import ./chart as charts { Chart, Guest, GuestId, Move, TableId }
+import ./layout { End, Group, Room, Tie }
+import ./merge
+import ./placing
+import ./wish as wishing { Kind, Wish }
+
+// A move as it's suggested, with the mark that tells `POST /moves` that it's part of a plan.
+pub data PlannedMove { move: Flat<Move>, plan: Bool = true }
+
+pub data NamedGuest { id: GuestId, name: Text }
+
+// The guests who would gain a seat at one table.
+pub data Gain { id: TableId, name: Text, guests: List<NamedGuest> }
+
+pub type Why = adult | pinned | group_seated | no_room
+pub data LeftGuest { id: GuestId, name: Text, why: Why }
+
+pub data Plan is Json {
+  moves: List<PlannedMove>,
+  tables: List<Gain>,
+  left: List<LeftGuest>,
+  broken_wishes: List<Text>,
+  search_cut_short: Bool,
+}
+
+fn Plan.unmarked(self) -> List<Move> { @moves.map(marked => marked.move.value) }
+
+pub fn suggest(chart: Chart, wishes: [(Text, Wish)]) -> Plan {
+  leaders = leaders_to_place(chart)
+  found = placing.find(groups_to_place(chart, leaders, wishes), rooms_without(chart, leaders))
+
+  var moves = List<Move>()
+  for group, id in leaders.values() {
+    to = chart.tables.key_at(found.tables[group] else continue)
+    leader = chart.guests[id]
+    moves.push(Move { guest: id, from: leader.table, to, version: leader.trail.version })
+  }
+
+  describe(chart, wishes, moves, found.is_cut_short)
+}
+
+// Why no plan may seat this attending guest, if there's a reason.
+fn obstacle(chart: Chart, guest: Guest) -> Why? {
+  if not chart.can_sit(guest) {
+    :adult
+  } else if chart.guests.any((_, other) => other.group == guest.group and other.is_pinned) {
+    :pinned
+  } else if chart.guests.any((_, other) => other.group == guest.group and other.is_seated) {
+    :group_seated
+  } else {
+    none
+  }
+}
+
+// The groups that may be placed, by number, and a guest to name each by.
+fn leaders_to_place(chart: Chart) -> Map<Int, GuestId> {
+  var leaders = Map<Int, GuestId>()
+  for id, guest in chart.guests {
+    if guest.is_attending() and not leaders.has(guest.group) and obstacle(chart, guest) is none {
+      leaders[guest.group] = id
+    }
+  }
+
+  leaders
+}
+
+// Whether the guest could sit if every awaited guest accepted.
+fn is_expected(chart: Chart, guest: Guest) -> Bool {
+  guest.card.reply is not :declined
+    and (guest.adult is not some(adult) or chart.guests[adult].card.reply is not :declined)
+}
+
+// The room that each table would have if those groups all left.
+fn rooms_without(chart: Chart, leaders: Map<Int, GuestId>) -> List<Room> {
+  var rooms = chart.tables.map((_, found) => Room { now: found.seats, expected: found.seats })
+  for _, guest in chart.guests {
+    if leaders.has(guest.group) { continue }
+    edit room = rooms[chart.table_position(guest.table else continue)]
+    if chart.can_sit(guest) { room.now -= 1 }
+    if is_expected(chart, guest) { room.expected -= 1 }
+  }
+
+  rooms
+}
+
+fn groups_to_place(
+  chart: Chart,
+  leaders: Map<Int, GuestId>,
+  wishes: [(Text, Wish)],
+) -> List<Group> {
+  var groups = leaders.map((number, leader) => Group {
+    size: chart.guests.count((_, guest) => guest.group == number and chart.can_sit(guest)),
+    expected: chart.guests.count((_, guest) => guest.group == number and is_expected(chart, guest)),
+    home: chart.guests[leader].table.map(at => chart.table_position(at)),
+  })
+
+  for (_, wish) in wishes {
+    first = end_at(chart, leaders, wish.first) else continue
+    second = end_at(chart, leaders, wish.second) else continue
+    if first is :group(group) { add_wish(edit groups[group].ties, second, wish.kind) }
+    if second is :group(group) and second != first {
+      add_wish(edit groups[group].ties, first, wish.kind)
+    }
+  }
+
+  groups
+}
+
+// This is none if the guest's wishes are pending, whatever the plan.
+fn end_at(chart: Chart, leaders: Map<Int, GuestId>, id: GuestId) -> End? {
+  guest = chart.guests[id]
+  if not chart.can_sit(guest) { return none }
+  if leaders.position(guest.group) is some(group) { return :group(group) }
+  :table(chart.table_position(try guest.table))
+}
+
+fn add_wish(edit ties: List<Tie>, other: End, kind: Kind) {
+  index = ties.find_where(tie => tie.other == other) else ties.size
+  if index == ties.size { ties.push(Tie { other }) }
+  match kind {
+    :together => ties[index].together += 1
+    :apart => ties[index].apart += 1
+  }
+}
+
+// Returns the chart as it would be if the plan were posted.
+fn try_out(chart: Chart, moves: [Move]) -> Chart {
+  var after = copy chart
+  if moves.is_empty() { return after }
+  outcome = merge.merge_suggestion(edit after, moves, :plan) catch _ {
+    panic("a suggested plan isn't refused")
+  }
+
+  if outcome is not :applied { panic("a suggested plan moves somebody") }
+  after
+}
+
+fn describe(chart: Chart, wishes: [(Text, Wish)], moves: [Move], search_cut_short: Bool) -> Plan {
+  after = try_out(chart, moves)
+  left = after.guests.filter((_, guest) => guest.is_attending() and not guest.is_seated)
+  broken = wishes.filter(
+    ((_, wish)) => wish.standing(after) is :broken and wish.standing(chart) is not :broken
+  )
+
+  Plan {
+    moves: moves.map(move => PlannedMove { move: Flat(move) }),
+    tables: gains(chart, after),
+    left: left.map((id, guest) => LeftGuest {
+      id,
+      name: guest.card.name,
+      why: obstacle(chart, guest) else :no_room,
+    }),
+    broken_wishes: broken.map(((id, _)) => copy id),
+    search_cut_short,
+  }
+}
+
+fn gains(before: Chart, after: Chart) -> List<Gain> {
+  after.tables.keys()
+    .map(at => gain_at(before, after, at))
+    .filter(gain => not gain.guests.is_empty())
+}
+
+fn gain_at(before: Chart, after: Chart, at: TableId) -> Gain {
+  gainers = after.guests.filter((id, now) => now.sits_at(at) and not before.guests[id].is_seated)
+  Gain {
+    id: at,
+    name: after.tables[at].name,
+    guests: gainers.map((id, guest) => NamedGuest { id, name: guest.card.name }),
+  }
+}
