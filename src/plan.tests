@@ -1,4 +1,6 @@
-import ./chart as charts { Card, Table }
+import random
+import ./chart as charts { Card, Company, Rsvp, Table }
+import ./edits { Step, take_step }
 import ./sketch { moves, reply, show, sketch, wish }
 
 fn planned(chart: Chart, wishes: [Str] = []) -> Plan {
@@ -100,4 +102,125 @@ test "180 guests fill 18 tables, and every wish is met" {
   expect merge.merge_suggestion(edit chart, plan.unmarked(), :plan) == :applied
   expect chart.guests.count((_, guest) => guest.is_seated) == 180
   expect wishes.all(((_, made)) => made.standing(chart) is :met)
+}
+
+// Up to five groups, whose guests are mixed together on the guest list. Some join a group or accept
+// after it has sat down.
+fn small_chart(edit rng: random.Rng) -> Chart {
+  var chart = sketch(["A", "B", "C"].map(name => "{name}{1 + rng.below(5)}").join(";"))
+  for count in 0..12 {
+    (id, other) = (GuestId("guest{count}"), GuestId("guest{rng.below(5)}"))
+    company: Company = if count < 5 {
+      :alone
+    } else if rng.below(2) == 0 {
+      :child_of(other)
+    } else {
+      :linked_to(other)
+    }
+
+    rsvp = if rng.below(2) == 0 { Rsvp.attending } else { Rsvp.all[rng.below(3)] }
+    chart.add_guest(id, Card { name: Text(id), reply: rsvp }, company)
+    if rng.below(4) == 0 {
+      chart.make_moves([
+        Move { guest: id, from: none, to: chart.tables.key_at(rng.below(2)) },
+      ]) catch _ {
+        continue
+      }
+
+      if rng.below(6) == 0 { chart.set_pinned(id, true) }
+    }
+  }
+
+  chart
+}
+
+fn random_wishes(edit rng: random.Rng, chart: Chart, count: Size) -> List<(Text, Wish)> {
+  List.filled_by(count, index => {
+    (guests, kind) = (rng.sample(chart.guests.keys(), 2), Kind.all[rng.below(2)])
+    ("wish {index}", Wish { author: "aunt", kind, first: guests[0], second: guests[1] })
+  })
+}
+
+// Every way to send some of the groups that may be placed to tables, including their own.
+fn every_plan(chart: Chart) -> List<List<Move>> {
+  var plans: List<List<Move>> = [[]], groups = Set<Int>()
+  for _, guest in chart.guests {
+    if guest.is_pinned or guest.is_seated { groups.add(guest.group) }
+  }
+
+  for id, guest in chart.guests {
+    if groups.has(guest.group) or not chart.can_sit(guest) { continue }
+    groups.add(guest.group)
+    for earlier in copy plans {
+      for to, _ in chart.tables {
+        plans.push(
+          earlier + [Move { guest: id, from: guest.table, to, version: guest.trail.version }]
+        )
+      }
+    }
+  }
+
+  plans
+}
+
+// Ranks a plan by making its moves. The least is the best, and it's none if it isn't allowed.
+fn score(chart: Chart, wishes: [(Text, Wish)], tried: [Move]) -> (Int, Int, Int, Int)? {
+  var after = merge.after_moves(chart, tried)
+  if tried.any(move => move.to is some(to) and after.overflow(to) > 0) { return none }
+
+  seated = after.guests.count((_, guest) => guest.is_seated)
+  broken = wishes.count(((_, made)) => made.kind is :apart and made.standing(after) is :broken)
+  met = wishes.count(((_, made)) => made.standing(after) is :met)
+  for id, guest in chart.guests {
+    if guest.card.reply is :awaited { reply(edit after, id, :attending) }
+  }
+
+  (-seated, broken, -met, after.tables.keys().sum(at => after.overflow(at)))
+}
+
+test "no plan beats the one that's suggested" (seed: u64) {
+  var rng = random.new(seed)
+  for wish_count in [0, 0, 2, 5, 10, 30] {
+    chart = small_chart(edit rng)
+    wishes = random_wishes(edit rng, chart, wish_count)
+    (plan, plans) = (suggest(chart, wishes), every_plan(chart))
+    expect not plan.search_cut_short and plans.has(plan.unmarked())
+    expect score(chart, wishes, plan.unmarked())
+      == plans.filter_map(tried => score(chart, wishes, tried)).min()
+  }
+}
+
+test "a plan that's taken at once does just what it lists" (seed: u64) {
+  var rng = random.new(seed)
+  chart = small_chart(edit rng)
+  wishes = random_wishes(edit rng, chart, 10)
+  plan = suggest(chart, wishes)
+  expect suggest(chart, wishes.reversed()).moves == plan.moves
+
+  var after = copy chart
+  if not plan.moves.is_empty() {
+    expect merge.merge_suggestion(edit after, plan.unmarked(), :plan) == :applied
+  }
+
+  waited = chart.guests.filter((_, guest) => guest.is_attending() and not guest.is_seated).keys()
+  expect plan.left.map(guest => guest.id) == waited.filter(id => not after.guests[id].is_seated)
+  expect plan.tables.map(gain => (copy gain.id, gain.guests.map(guest => copy guest.id)))
+    == chart.tables
+      .map((at, _) => (copy at, waited.filter(id => after.guests[id].sits_at(at))))
+      .filter(((_, gainers)) => not gainers.is_empty())
+}
+
+test "however late a plan or a part of it is taken, sitters stay put" (steps: List<Step>) {
+  var chart = sketch("A1 ann bo; B3; C2; - mom+dad+kid< cy")
+  suggested = planned(chart).unmarked()
+  for step in steps {
+    var edited = copy chart
+    take_step(edit edited, step) catch _ { continue }
+    chart = edited
+    for count in 1..=suggested.size {
+      var after = copy chart
+      _ = merge.merge_suggestion(edit after, suggested[..count], :plan) catch _ { continue }
+      expect chart.guests.all((id, was) => not was.is_seated or after.guests[id] == was)
+    }
+  }
 }
