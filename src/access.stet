@@ -6,6 +6,7 @@ import server/private_rows { Private, Reader }
 import server/saved_state { Tx }
 import ./chart as charts { Chart, TableId }
 import ./meals { MealCounts }
+import ./plan as plans { Plan }
 import ./repair { Suggestions }
 import ./state { Dispute, Party, Role, State }
 import ./wish as wishing { Wish }
@@ -144,6 +145,16 @@ pub fn wishes(state: State, viewer: Viewer) -> List<(Text, Wish)> {
   rows.filter_map((((_, id), stored)) => (copy id, try read_wish(viewer, stored)))
 }
 
+// This includes the wishes that the viewer may not see.
+fn all_wishes(state: State, viewer: Viewer) -> List<(Text, Wish)> {
+  rows = state.wishes_at(viewer.party_id())
+  rows.filter_map((((_, id), stored)) => (copy id, copy (try stored.read(viewer.reader))))
+}
+
+fn visible_wish_ids(state: State, viewer: Viewer) -> Set<Text> {
+  Set.of(wishes(state, viewer).map(((id, _)) => copy id))
+}
+
 // Repairs weigh everyone's wishes, but name only those that the viewer may see.
 pub fn repairs(state: State, viewer: Viewer, at: TableId) -> Suggestions {
   claim if succeeds {
@@ -152,15 +163,23 @@ pub fn repairs(state: State, viewer: Viewer, at: TableId) -> Suggestions {
     }
   }
 
-  rows = state.wishes_at(viewer.party_id())
-  all_wishes =
-    rows.filter_map((((_, id), stored)) => (copy id, copy (try stored.read(viewer.reader))))
-  var suggestions = repair.suggest(chart(state, viewer), all_wishes, at)
-
-  visible = Set.of(wishes(state, viewer).map(((id, _)) => copy id))
+  var suggestions = repair.suggest(chart(state, viewer), all_wishes(state, viewer), at)
+  visible = visible_wish_ids(state, viewer)
   for edit suggested in suggestions.repairs {
     suggested.broken_wishes.retain(id => visible.has(id))
   }
 
   suggestions
+}
+
+// So does a plan.
+pub fn plan(state: State, viewer: Viewer) -> Plan {
+  claim if succeeds {
+    every id in result.broken_wishes { shown_wish(state, viewer, id) is not none }
+  }
+
+  var suggested = plans.suggest(chart(state, viewer), all_wishes(state, viewer))
+  visible = visible_wish_ids(state, viewer)
+  suggested.broken_wishes.retain(id => visible.has(id))
+  suggested
 }

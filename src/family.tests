@@ -116,6 +116,9 @@ pub fn Family.first_repair(self, at: Str) -> Text {
   "\{\"moves\":{@aunt.get(@at("tables/{at}/repairs")).json_at("repairs.0.moves")}}"
 }
 
+// The body that takes the whole plan.
+pub fn Family.whole_plan(self) -> Text { "\{\"moves\":{@aunt.get(@at("plan")).json_at("moves")}}" }
+
 // Who has a seat at each table, as in "A Ann Bo; B".
 pub fn Family.sitters(self) -> Text {
   json.parse(@chart().body)

@@ -16,6 +16,7 @@ import ./chart
 import ./helpers
 import ./moves
 import ./parties
+import ./plan
 import ./planning
 import ./privacy
 import ./repair
@@ -25,13 +26,24 @@ import ./wishes
 // A party's private rows can only be read for one of its helpers, through access.stet.
 claim never uses private_rows.read_as except [access.viewer_for, access.writer_for]
 
-// Wishes are looked at only by the three replies that privacy.stet has a proof for.
-claim never uses state.State.wishes_at except [wishes.list_reply, moves.repairs_reply]
+// Wishes are looked at only by the four replies that privacy.stet has a proof for.
+claim never uses state.State.wishes_at except [
+  wishes.list_reply,
+  moves.repairs_reply,
+  moves.plan_reply,
+]
+
 claim never uses state.State.find_wish except [wishes.remove_reply]
 claim never uses moves.repairs_reply except [moves.suggest_repairs]
+claim never uses moves.plan_reply except [moves.suggest_plan]
 
-// Moves are made only by a merge, by a host's verdict, or on a copy of the chart to try a repair.
-claim never uses chart.Chart.make_moves except [moves.save_merge, moves.settle, repair.try_out]
+// Moves are made only by a merge, by a host's verdict, or on a copy to try a repair or a plan.
+claim never uses chart.Chart.make_moves except [
+  moves.save_merge,
+  moves.settle,
+  repair.try_out,
+  plan.try_out,
+]
 
 // A guest's reply changes only by the route for it.
 claim never uses chart.Chart.set_card except [planning.change_card]

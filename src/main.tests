@@ -25,6 +25,7 @@ const family_only: List<Text> = [
   "POST PATCH /parties/:party/guests/*",
   "POST /parties/:party/moves",
   "GET /parties/:party/tables/:id/repairs",
+  "GET /parties/:party/plan",
   "GET POST DELETE /parties/:party/wishes/*",
   "GET DELETE /parties/:party/disputes/*",
 ]
@@ -727,5 +728,91 @@ test "a plan has up to 1,000 moves, and any other request up to 50" with scenari
       body = moving(List.filled(count, move)).replace("}]", ",{mark}}]")
       expect family.aunt.post(family.at("moves"), body).status() == status
     }
+  })
+}
+
+test "asking for a plan changes nothing, and posting it seats everyone once" with scenarios {
+  with_server(() => {
+    family = Family()
+    (_, b) = (family.add_table("A", 4), family.add_table("B", 3))
+    firsts = ["Mom", "Ann", "Cy"].map(name => family.add_guest(name))
+    for (name, first) in [("Kid", 0), ("Tot", 0), ("Bo", 1), ("Di", 2)] {
+      path = "guests/{family.add_guest(name)}/{if first == 0 { "adult" } else { "link" }}"
+      expect family.host.put(family.at(path), field("guest", firsts[first])).status() == 200
+    }
+
+    before = family.chart().body
+    plan = family.aunt.get(family.at("plan"))
+    expect plan.json_at("moves.0")
+      == "\{\"guest\":\"{firsts[0]}\",\"from\":null,\"to\":\"{b}\",\"version\":2,\"plan\":true}"
+    expect plan.int_at("moves.size") == 3 and plan.json_at("left") == "[]"
+    expect plan.text_at("tables.1.id") == b and plan.text_at("tables.1.name") == "B"
+    expect plan.json_at("tables.1.guests.0")
+      == json.object().put("id", firsts[0]).put("name", "Mom").finish()
+    expect plan.json_at("search_cut_short") == "false" and family.chart().body == before
+
+    body = family.whole_plan()
+    for outcome in ["applied", "already_done"] {
+      expect family.aunt.post(family.at("moves"), body).text_at("outcome") == outcome
+      expect family.sitters() == "A Ann Cy Bo Di; B Mom Kid Tot"
+    }
+
+    eve = family.add_guest("Eve")
+    next = family.aunt.get(family.at("plan"))
+    expect next.json_at("moves") == "[]" and next.json_at("tables") == "[]"
+    expect next.json_at("left.0")
+      == json.object().put("id", eve).put("name", "Eve").put("why", "no_room").finish()
+  })
+}
+
+test "a plan names a wish that it breaks only to its author and the hosts" with scenarios {
+  with_server(() => {
+    family = Family()
+    round = family.add_table("Round", 2)
+    (ann, bo) = (family.add_guest_at("Ann", round), family.add_guest("Bo"))
+    (wish, plan) = (family.wish(family.aunt, ann, "apart", bo).text_at("id"), family.at("plan"))
+
+    hosts = family.host.get(plan)
+    expect hosts.text_at("tables.0.guests.0.id") == bo and hosts.text_at("broken_wishes.0") == wish
+    expect family.aunt.get(plan).body == hosts.body
+    expect family.uncle.get(plan).body == hosts.body.replace(json.quote(wish), "")
+    expect family.caterer.get(plan).status() == 403
+    expect sign_up("stranger").get(plan).status() == 404
+  })
+}
+
+// privacy.stet's proof of a plan is only about the party that's asked for.
+test "a caterer can't tell that there's a wish from the plan at their own party" with scenarios {
+  with_server(() => {
+    (family, own) = (Family(), Family("katz"))
+    _ = family.admit(own.host, "caterer")
+    _ = (own.add_table("Round", 1), own.add_guest("Cy"))
+    before = own.host.get(own.at("plan"))
+    expect before.int_at("moves.size") == 1
+
+    (ann, bo) = (family.add_guest("Ann"), family.add_guest("Bo"))
+    expect family.wish(family.aunt, ann, each("together", "apart"), bo).status() == 201
+    expect own.host.get(own.at("plan")).body == before.body
+  })
+}
+
+test "a plan that races a decline never moves the guest who takes that seat" with scenarios {
+  with_server(() => {
+    family = Family()
+    (a, _) = (family.add_table("A", 1), family.add_table("B", 2))
+    (ann, _) = (family.add_guest_at("Ann", a), family.add_guest_at("Bo", a))
+    _ = family.add_guest("Cy")
+    body = family.whole_plan()
+    (plan, _) = simulate(
+      only: [],
+      () => tasks.all(
+        () => family.aunt.post(family.at("moves"), body),
+        () => family.reply(ann, "declined"),
+      ),
+    )
+
+    ending = (plan.status(), family.sitters())
+    expect ending == (200, "A; B Bo Cy") or ending == (409, "A Bo; B")
+    expect family.host.get(family.at("disputes")).int_at("disputes.size") == 0
   })
 }

@@ -1,4 +1,4 @@
-// The routes for moves, swaps and repairs, and for the disputes that they lead to.
+// The routes for moves, swaps, repairs and plans, and for the disputes that they lead to.
 import error
 import json { Json }
 import server/http { Request, Response, SignedIn }
@@ -10,6 +10,7 @@ import ./changes
 import ./chart as charts { Chart, GuestId, Move, TableId }
 import ./chart_view { GuestView }
 import ./merge { Outcome, Suggestion }
+import ./plan { Plan }
 import ./repair { Suggestions }
 import ./state { database, Dispute, State, Verdict }
 
@@ -20,6 +21,7 @@ pub fn add_routes(edit router: http.Router<Text>) {
   })
 
   router.read("GET /parties/:party/tables/:id/repairs", suggest_repairs)
+  router.read("GET /parties/:party/plan", suggest_plan)
   router.read("GET /parties/:party/disputes", list_disputes)
   router.write("POST /parties/:party/disputes/:id/verdict", settle)
   router.write("DELETE /parties/:party/disputes/:id", remove_dispute)
@@ -131,6 +133,14 @@ fn suggest_repairs(caller: SignedIn<Text>, request: Request, party: Str, id: Str
 pub fn repairs_reply(state: State, caller: SignedIn<Text>, party: Str, id: Str) -> Suggestions {
   viewer = access.viewer_for(state, caller, party, :plan)
   access.repairs(state, viewer, error.found(TableId.of(id)))
+}
+
+fn suggest_plan(caller: SignedIn<Text>, request: Request, party: Str) -> Plan {
+  database.read(request, state => plan_reply(state, caller, party))
+}
+
+pub fn plan_reply(state: State, caller: SignedIn<Text>, party: Str) -> Plan {
+  access.plan(state, access.viewer_for(state, caller, party, :plan))
 }
 
 // Returns the dispute's id. Sending the same moves again doesn't open a second one.

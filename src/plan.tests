@@ -195,7 +195,6 @@ test "a plan that's taken at once does just what it lists" (seed: u64) {
   chart = small_chart(edit rng)
   wishes = random_wishes(edit rng, chart, 10)
   plan = suggest(chart, wishes)
-  expect suggest(chart, wishes.reversed()).moves == plan.moves
 
   var after = copy chart
   if not plan.moves.is_empty() {
@@ -208,6 +207,16 @@ test "a plan that's taken at once does just what it lists" (seed: u64) {
     == chart.tables
       .map((at, _) => (copy at, waited.filter(id => after.guests[id].sits_at(at))))
       .filter(((_, gainers)) => not gainers.is_empty())
+}
+
+test "a plan doesn't depend on who made the wishes, why or in what order" (seed: u64) {
+  var rng = random.new(seed)
+  chart = small_chart(edit rng)
+  wishes = random_wishes(edit rng, chart, 10)
+  others = wishes.map(((id, made)) => (copy id, Wish { ..made, author: "uncle", note: "A feud." }))
+  var plan = suggest(chart, others.reversed())
+  plan.broken_wishes.reverse()
+  expect plan == suggest(chart, wishes)
 }
 
 test "however late a plan or a part of it is taken, sitters stay put" (steps: List<Step>) {

@@ -1,5 +1,5 @@
 // Proves that a wish makes no difference to the replies that are sent to anyone but its author and
-// the hosts, except for a relative's repairs. Nothing calls this code.
+// the hosts, except for a relative's repairs and plans. Nothing calls this code.
 //
 // Of the routes that write, only the one that deletes a wish may look at one, as main.stet claims.
 import error
@@ -42,7 +42,8 @@ fn outcome<T>(reply: fn() -> T fails error.Error) -> Outcome<T> {
   :replied(reply() catch refusal { return :refused(refusal) })
 }
 
-// Every GET route, apart from wishes and repairs, which are below. Add a case for each new one.
+// Every GET route, apart from wishes, repairs and plans, which are below. Add a case for each new
+// one.
 pub type Get =
   | parties(from: Text)
   | helpers(party: Text)
@@ -138,6 +139,22 @@ pub fn repairs_tell_outsiders_nothing(
   other = rewritten(state, rewrite)
   before = outcome(() => moves.repairs_reply(state, caller, party, id))
   after = outcome(() => moves.repairs_reply(other, caller, party, id))
+  role = state.helpers.get((party, caller.id))
+  proof_only(if role is none or role == :caterer { identical(before, after) })
+}
+
+// The same goes for its plan.
+pub fn plan_tells_outsiders_nothing(
+  state: State,
+  rewrite: Rewrite,
+  caller: SignedIn<Text>,
+  party: Str,
+) -> ProofOnly<Bool> fails nothing {
+  claim result
+
+  other = rewritten(state, rewrite)
+  before = outcome(() => moves.plan_reply(state, caller, party))
+  after = outcome(() => moves.plan_reply(other, caller, party))
   role = state.helpers.get((party, caller.id))
   proof_only(if role is none or role == :caterer { identical(before, after) })
 }

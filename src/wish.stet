@@ -1,4 +1,4 @@
-// Wishes about who sits together or apart. They guide repairs, but never block a move.
+// Wishes about who sits together or apart. They guide repairs and plans, but never block a move.
 import json { Json }
 import ./chart as charts { Chart, GuestId, TableId }
 
