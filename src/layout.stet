@@ -21,6 +21,13 @@ fn Cost.add(edit self, other: Cost, sign: Int) {
 // The other end of a wish: a group that may be placed, or someone who stays at a table.
 pub type End = group(Size) | table(Size)
 
+pub fn End.rank(self) -> (Int, Size) {
+  match self {
+    :group(group) => (0, group)
+    :table(at) => (1, at)
+  }
+}
+
 // How many wishes of each kind a group has with one end, which may be the group itself.
 pub data Tie { other: End, together: Int = 0, apart: Int = 0 }
 
@@ -65,6 +72,16 @@ pub fn Layout.allows(edit self, group: Size, place: Place) -> Bool {
     :left_out => @groups[group].home is not some(home) or @arrivals[home] == 0
     :undecided => true
   }
+}
+
+pub fn Layout.groups_at(edit self, place: Place) -> List<Size> {
+  @steps += @places.size
+  var found = List<Size>()
+  for group, other in @places {
+    if other == place { found.push(group) }
+  }
+
+  found
 }
 
 fn Layout.table_of(self, group: Size, place: Place) -> Size? {

@@ -1,5 +1,6 @@
-// Searches for the best place for each group. It finds a good plan quickly, and then tries every
-// plan that could be better, for as long as its steps last.
+// Searches for the best place for each group. It finds a good plan quickly, improves it a few
+// tables at a time, and then tries every plan that could be better, for as long as its steps last.
+import random
 import ./layout { Cost, Group, Layout, Place, Room }
 
 // Each stage of the search gets this allowance.
@@ -10,6 +11,10 @@ const always_tried = 117_649
 
 // With up to this many groups, every exchange of two is tried.
 const max_exchanged = 200
+
+// These keep each reshuffle short, and a small party from using all of its steps on them.
+const max_lifted_per_place = 5
+const reshuffles_per_group = 500
 
 // `tables` has each group's new table, or none if it's left out.
 pub data Found { tables: List<Size?>, is_cut_short: Bool }
@@ -36,6 +41,7 @@ pub fn find(groups: [Group], rooms: [Room], steps: Int = steps_per_stage) -> Fou
 
   for group in 0..groups.size { search.layout.put(group, :left_out) }
   _ = search.move_each()
+  search.reshuffle(steps)
 
   is_complete = search.try_every_plan(if is_small(groups.size, rooms.size) { none } else { steps })
   while search.move_each() or (groups.size <= max_exchanged and search.exchange_each()) {}
@@ -105,6 +111,52 @@ fn Search.try_place(edit self, group: Size, place: Place) -> Bool {
   if not @layout.allows(group, place) { return false }
   @layout.put(group, place)
   true
+}
+
+// Lifts a few groups and places them afresh, over and over. Keeping each result that's no worse
+// lets scattered empty seats come together, until a group that's left out fits.
+fn Search.reshuffle(edit self, steps: Int) {
+  var rng = random.new(0)  // The seed is fixed, so that a party always gets the same plan.
+  last_step = @layout.steps + steps
+  for _ in 0..reshuffles_per_group * @order.size {
+    cost = @layout.cost
+    if @layout.steps >= last_step or cost == Cost { left_out: @shortfall } { return }
+
+    lifted = @draw_groups(edit rng).map(group => (group, @layout.places[group]))
+    for (group, _) in lifted { @layout.put(group, :undecided) }
+    for (group, _) in lifted { @layout.put(group, @best_place(group) else break) }
+
+    if @layout.cost > cost or lifted.any(((group, _)) => @layout.places[group] is :undecided) {
+      for (group, was) in lifted { @layout.put(group, was) }
+    }
+  }
+}
+
+// Draws some groups that share a place with one group, some that share one with a group that it has
+// a wish with, some from any other place, and some that are left out.
+fn Search.draw_groups(edit self, edit rng: random.Rng) -> List<Size> {
+  first = rng.below(@order.size)
+  var places: List<Place> = [@layout.places[first]]
+  if rng.choice(@layout.groups[first].ties) is some(tie) {
+    places.push_unique(match tie.other {
+      :group(other) => @layout.places[other]
+      :table(at) => :at(at)
+    })
+  }
+
+  places.push_unique(@choices[rng.below(@choices.size)])
+  places.push_unique(:left_out)
+
+  var drawn = List<Size>()
+  for place in places {
+    drawn.append(rng.sample(@layout.groups_at(place), max_lifted_per_place))
+  }
+
+  rng.shuffle(edit drawn)
+
+  // Groups pack best from the largest, but not always.
+  if rng.below(2) == 0 { drawn.sort_by(group => -@layout.groups[group].size) }
+  drawn
 }
 
 // Changes the layout to the best that it finds. Returns false if the steps ran out.

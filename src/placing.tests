@@ -128,3 +128,32 @@ test "the largest party's plan leaves out no group that could be added" {
     expect plan[index] is not none or free.all(seats => seats < group.size)
   }
 }
+
+// Groups of two to five who can fill every table of ten, with every wish met.
+fn brimful_party(seed: u64, table_count: Size, wish_count: Size) -> Party {
+  var rng = random.new(seed), seating = List<(Int, Int)>()
+  for at in 0..table_count {
+    sizes = ["55", "442", "433", "532", "3322", "4222"][rng.below(6)]
+    for digit in sizes.bytes { seating.push((at, digit - '0')) }
+  }
+
+  rng.shuffle(edit seating)
+  var groups = seating.map(((_, size)) => Group { size, expected: size }), made = 0
+  while made < wish_count {
+    (one, other, apart) = (rng.below(groups.size), rng.below(groups.size), made % 2)
+    if one == other or Int(seating[one].0 != seating[other].0) != apart { continue }
+    groups[one].ties.push(Tie { other: :group(other), together: 1 - apart, apart })
+    groups[other].ties.push(Tie { other: :group(one), together: 1 - apart, apart })
+    made += 1
+  }
+
+  Party { groups, rooms: List.filled(table_count, Room { now: 10, expected: 10 }) }
+}
+
+test "180 guests who only just fit are all seated, with no single guests to fill the gaps" {
+  wish_count = each(0, 40)
+  party = brimful_party(u64(each(0..6)), 18, wish_count)
+  found = find(party.groups, party.rooms)
+  expect party.score(found.tables) == (-180, 0, -wish_count, 0) and not found.is_cut_short
+  expect find(party.groups, party.rooms) == found
+}

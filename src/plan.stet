@@ -107,6 +107,9 @@ fn groups_to_place(
     }
   }
 
+  // The search draws ties by their positions, which mustn't depend on when the wishes were made.
+  for edit group in groups { group.ties.sort_by(tie => tie.other.rank()) }
+
   groups
 }
 

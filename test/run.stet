@@ -16,7 +16,16 @@ data NewGuest is Json {
 }
 
 data NewWish is Json { kind: Text = "apart", first: Text, second: Text, note: Text }
-data Move { guest: Text, from: Text?, to: Text, version: Int? = none, repair: Bool = false }
+
+data Move {
+  guest: Text,
+  from: Text?,
+  to: Text,
+  version: Int? = none,
+  repair: Bool = false,
+  plan: Bool = false,
+}
+
 Move is Json { writes_null = true }
 data Moves is Json { moves: List<Move> }
 data Suggestions is Json { repairs: List<Moves> }
@@ -49,6 +58,13 @@ fn Party.repairs(self, at: Str) -> List<Moves> {
   found = @api.get_json<Suggestions>("/parties/{@id}/tables/{at}/repairs")
   if Clock.monotonic() - asked > 1s { panic("repairs took over a second") }
   found.repairs
+}
+
+fn Party.plan(self) -> List<Move> {
+  asked = Clock.monotonic()
+  found = @api.get_json<Moves>("/parties/{@id}/plan")
+  if Clock.monotonic() - asked > 2s { panic("a plan took over two seconds") }
+  found.moves
 }
 
 fn Party.check_size(self, page: Str, list: Str, size: Int) {
@@ -138,6 +154,28 @@ fn repair_long_queue(party: Party, guest_count: Size, table_count: Size) {
   party.submit(repair.moves, "applied")
 }
 
+// A plan has the most moves, and the most to search, when every guest is single and has wishes.
+fn plan_for_singles(party: Party) {
+  for _ in 0..200 { _ = party.add("tables", `{"name":"Round","seats":5}`) }
+  name = "n".repeat(200)
+  guests = List.filled_by(1_000, _ => party.add("guests", json.encode(NewGuest { name })))
+  if party.plan().size != 1_000 { panic("a plan left someone out") }
+
+  for i in 0..2_000 {
+    (first, second) = (guests[i % 1_000], guests[(i + 1 + i * i % 997) % 1_000])
+    kind = if i % 3 == 0 { "apart" } else { "together" }
+    _ = party.add("wishes", json.encode(NewWish { kind, first, second, note: "" }))
+  }
+
+  var since = Clock.monotonic()
+  plan = party.plan()
+  lap(edit since, "a plan for 1,000 guests")
+  party.submit(plan, "applied")
+  lap(edit since, "taking its 1,000 moves")
+  party.submit(plan, "already_done")
+  party.check_size("chart", "unseated", 0)
+}
+
 fn main() {
   url = settings.url("URL") else panic("URL isn't set")
   var api = web.Client { site: web.site(url) }, server = start()
@@ -169,6 +207,9 @@ fn main() {
   }
 
   lap(edit since, "2,000 wishes")
+  if party.plan().size != 400 { panic("a plan didn't put two couples at each table") }
+  lap(edit since, "a plan for 500 couples")
+
   seating = List.filled_by(500, i => Move { guest: couples[i], from: none, to: tables[i % 200] })
   for batch in seating.chunks(50) { party.submit(batch, "applied") }
   lap(edit since, "10 batches of 50 moves")
@@ -200,6 +241,9 @@ fn main() {
 
   party.id = party.api.post_json<Made>("/parties", `{"name":"One family"}`).id
   crowd_one_table(party)
+
+  party.id = party.api.post_json<Made>("/parties", `{"name":"Singles"}`).id
+  plan_for_singles(party)
 
   for (guest_count, table_count, wish_count) in [(200, 20, 100), (1_000, 200, 2_000)] {
     party.id = party.api.post_json<Made>("/parties", `{"name":"Friends"}`).id
