@@ -29,7 +29,35 @@ pub data Plan is Json {
 
 fn Plan.unmarked(self) -> List<Move> { @moves.map(marked => marked.move.value) }
 
+// Everyone who gains a seat is listed at their table, and nobody else is listed.
+spec fn lists_gains(listed: [Gain], before: Chart, after: Chart) -> Bool {
+  every gain in listed {
+    every guest in gain.guests { gains_seat_at(before, after, guest.id, gain.id) }
+  }
+    and every id, now in after.guests {
+      if now.table is some(at) and gains_seat_at(before, after, id, at) {
+        any gain in listed { gain.id == at and gain.guests.any(guest => guest.id == id) }
+      }
+    }
+}
+
+spec fn gains_seat_at(before: Chart, after: Chart, id: GuestId, at: TableId) -> Bool {
+  before.guests.get(id)?.is_seated == false
+    and after.guests.get(id) is some(now)
+    and now.is_seated
+    and now.table == at
+}
+
 pub fn suggest(chart: Chart, wishes: [(Text, Wish)]) -> Plan {
+  // This holds because `try_out` checks the plan, and not because the search is proved.
+  claim result.moves.is_empty() or merge.applies_as(:plan, chart, result.unmarked())
+
+  // A plan seats exactly the guests that it lists, where it lists them.
+  claim if not result.moves.is_empty() {
+    merge.after_moves(chart, result.unmarked()) returns after
+      and lists_gains(result.tables, chart, after)
+  }
+
   leaders = leaders_to_place(chart)
   found = placing.find(groups_to_place(chart, leaders, wishes), rooms_without(chart, leaders))
 
@@ -132,6 +160,12 @@ fn add_wish(edit ties: List<Tie>, other: End, kind: Kind) {
 
 // Returns the chart as it would be if the plan were posted.
 fn try_out(chart: Chart, moves: [Move]) -> Chart {
+  claim if not moves.is_empty() {
+    merge.applies_as(:plan, chart, moves)
+      and merge.after_moves(chart, moves) returns made
+      and identical(result, made)
+  }
+
   var after = copy chart
   if moves.is_empty() { return after }
   outcome = merge.merge_suggestion(edit after, moves, :plan) catch _ {
@@ -163,13 +197,22 @@ fn describe(chart: Chart, wishes: [(Text, Wish)], moves: [Move], search_cut_shor
 }
 
 fn gains(before: Chart, after: Chart) -> List<Gain> {
+  claim lists_gains(result, before, after)
+
   after.tables.keys()
     .map(at => gain_at(before, after, at))
     .filter(gain => not gain.guests.is_empty())
 }
 
 fn gain_at(before: Chart, after: Chart, at: TableId) -> Gain {
-  gainers = after.guests.filter((id, now) => now.sits_at(at) and not before.guests[id].is_seated)
+  claim result.id == at
+  claim every guest in result.guests { gains_seat_at(before, after, guest.id, at) }
+  claim every id, _ in after.guests {
+    if gains_seat_at(before, after, id, at) { result.guests.any(guest => guest.id == id) }
+  }
+
+  gainers =
+    after.guests.filter((id, now) => now.sits_at(at) and before.guests.get(id)?.is_seated == false)
   Gain {
     id: at,
     name: after.tables[at].name,
