@@ -95,9 +95,8 @@ test "wherever the steps run out, a plan that isn't the best says that it was cu
   expect not found.is_cut_short and party.score(found.tables) == best
 }
 
-test "no change of one place, or exchange of two, betters a plan that's cut short" (seed: u64) {
-  party = random_party(seed, 12 + Int(seed % 29), 3 + Int(seed % 18), Int(seed % 101))
-  plan = find(party.groups, party.rooms, steps: Int(seed % 5) * 1_000).tables
+fn expect_no_better_neighbor(party: Party, steps: Int) {
+  plan = find(party.groups, party.rooms, steps).tables
   score = party.score(plan) else panic("the plan isn't allowed")
   for one in 0..plan.size {
     for place in party.places() {
@@ -112,6 +111,15 @@ test "no change of one place, or exchange of two, betters a plan that's cut shor
       expect party.score(changed) is not some(rival) or rival >= score
     }
   }
+}
+
+test "no change of one place, or exchange of two, betters a plan that's cut short" (seed: u64) {
+  party = random_party(seed, 12 + Int(seed % 29), 3 + Int(seed % 18), Int(seed % 101))
+  expect_no_better_neighbor(party, Int(seed % 5) * 1_000)
+}
+
+test "no change or exchange betters a plan for 200 groups, 20 tables and 100 wishes" {
+  expect_no_better_neighbor(random_party(1, 200, 20, 100), each(0, steps_per_stage))
 }
 
 test "the largest party's plan leaves out no group that could be added" {
