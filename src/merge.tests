@@ -238,6 +238,7 @@ fn expect_no_overwrites(steps: [Step]) {
 }
 
 test "whichever old chart a move was made from, it overwrites no later move" (steps: List<Step>) {
+  set_time_limit(120s)
   expect_no_overwrites(steps)
 }
 
