@@ -53,7 +53,9 @@ pub fn suggest(chart: Chart, wishes: [(Text, Wish)]) -> Plan {
   claim result.moves.is_empty() or merge.applies_as(:plan, chart, result.unmarked())
 
   // A plan seats exactly the guests that it lists, where it lists them.
-  claim if not result.moves.is_empty() {
+  claim if result.moves.is_empty() {
+    lists_gains(result.tables, chart, chart)
+  } else {
     merge.after_moves(chart, result.unmarked()) returns after
       and lists_gains(result.tables, chart, after)
   }
@@ -160,7 +162,9 @@ fn add_wish(edit ties: List<Tie>, other: End, kind: Kind) {
 
 // Returns the chart as it would be if the plan were posted.
 fn try_out(chart: Chart, moves: [Move]) -> Chart {
-  claim if not moves.is_empty() {
+  claim if moves.is_empty() {
+    identical(result, chart)
+  } else {
     merge.applies_as(:plan, chart, moves)
       and merge.after_moves(chart, moves) returns made
       and identical(result, made)
