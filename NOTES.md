@@ -1,7 +1,7 @@
 # Notes
 
 ## Open questions
-None.
+- Should a relative's chart count other people's wishes? The ticket that added the counts wants whoever arranges the tables to see them at a glance, but doesn't say whose wishes count, or name rule 9. So that rule stands: a host's chart counts every wish, and a relative's only their own. A relative may therefore see 0 broken at a table where a host sees some. Counting them all would let a relative find out who is wished together or apart, by moving a guest and watching the counts, and would need a new exception in rule 9.
 
 ## Rules that must always hold
 1. Every attending guest has exactly one seat, or is on the unseated list.
@@ -22,6 +22,8 @@ None.
 16. Unless the reply says that it was cut short, no plan is better: by guests seated, then `apart` wishes broken, then wishes met, and then overflow if every awaited guest accepted. It's never cut short with up to six groups to place and six tables, or three groups and twenty tables.
 17. No plan leaves out a group that could simply be added. With up to 200 guests, 20 tables and 100 wishes, none is bettered by changing one group's place or exchanging two groups' places, where being left out is a place.
 18. The same chart and wishes always give the same plan.
+19. The chart's counts of wishes go with the seating that's shown in the same reply.
+20. No wish is counted twice at one table, or at a table where neither of its guests is.
 
 ## Other rules
 - A seat is a place at a table, and not a numbered chair. Only attending guests take seats or count as meals.
@@ -35,6 +37,7 @@ None.
 - `version` is optional, so that older clients still work. To keep rule 6, even an up-to-date move without one is disputed if its guest has been at `from` before, was linked there, or is at a table after leaving ten different ones. It isn't disputed for a new guest in the group, a link between guests who have never had a table, or a guest whose table was deleted. Moves and links from before versions were added aren't remembered.
 - A host's verdict overrules another move, but not a pin or a reply. A settled dispute stays listed until it's deleted.
 - A wish is shown only to its author and the hosts. Repairs and plans weigh everyone's, though a relative might work out from them which guests someone wants together or apart.
+- Each table on the chart counts the met and the broken wishes among those that `GET /wishes` shows the same caller. A wish counts at the table of each of its guests, even one who waits for room there, and a pending wish counts nowhere. Two wishes about the same guests count as two.
 - A repair may move a group with a child whose adult isn't attending. That child gets no seat and counts as disturbed, but doesn't make the repair `out_of_date`.
 - No repair is offered that moves a guest to another table that still overflows, even to an empty seat there, and rule 8 doesn't count that as a repair. It's applied if it's posted.
 - A repair gets no credit for meeting a wish that's broken now. A second or third repair isn't offered if one that costs no more moves just some of the same groups.
