@@ -22,6 +22,30 @@ pub fn Wish.standing(self, chart: Chart) -> Standing {
   if is_met(@kind, first.table == second.table) { :met } else { :broken }
 }
 
+pub data WishCounts is Json { met: Int = 0, broken: Int = 0 }
+
+// Every table gets an entry. A wish counts once at each table that has either of its guests.
+pub fn counts_by_table(chart: Chart, wishes: [(Text, Wish)]) -> Map<TableId, WishCounts> {
+  var counts = Map<TableId, WishCounts>()
+  for at, _ in chart.tables { counts[at] = WishCounts {} }
+  for (_, wish) in wishes {
+    (first, second) = (chart.guests[wish.first].table, chart.guests[wish.second].table)
+    standing = wish.standing(chart)
+    if first is some(at) { counts[at].add(standing) }
+    if second is some(at) and second != first { counts[at].add(standing) }
+  }
+
+  counts
+}
+
+fn WishCounts.add(edit self, standing: Standing) {
+  match standing {
+    :met => @met += 1
+    :broken => @broken += 1
+    :pending => {}
+  }
+}
+
 // The ids of wishes that want the same two groups both together and apart.
 pub data Clash is Json { together: List<Text> = [], apart: List<Text> = [] }
 
