@@ -1,6 +1,7 @@
 // The chart as relatives see it.
 import json { Json }
 import ./chart { Chart, Guest, GuestId, Rsvp, TableId }
+import ./wish as wishing { Wish, WishCounts }
 
 // What an unseated guest is waiting for.
 pub type Need = table | room | adult
@@ -25,6 +26,7 @@ pub data TableView is Json {
   name: Text,
   seats: Int,
   overflow: Int,
+  wishes: WishCounts,
   guests: List<GuestView>,
 }
 
@@ -36,7 +38,7 @@ pub data ChartView is Json {
 
 spec fn times_listed(list: [GuestView], id: GuestId) -> Int { list.count(shown => shown.id == id) }
 
-pub fn ChartView.new(chart: Chart) -> ChartView {
+pub fn ChartView.new(chart: Chart, wishes: [(Text, Wish)]) -> ChartView {
   // Every attending guest is listed once: at their own table if they have a seat, or as unseated.
   claim every id, guest in chart.guests {
     times_listed(result.unseated, id)
@@ -51,14 +53,15 @@ pub fn ChartView.new(chart: Chart) -> ChartView {
     }
   }
 
+  counts = wishing.counts_by_table(chart, wishes)
   ChartView {
-    tables: chart.tables.keys().map(at => table_view(chart, at)),
+    tables: chart.tables.keys().map(at => table_view(chart, at, counts[at])),
     unseated: guests_where(chart, guest => guest.is_attending() and not guest.is_seated),
     not_attending: guests_where(chart, guest => not guest.is_attending()),
   }
 }
 
-fn table_view(chart: Chart, at: TableId) -> TableView {
+fn table_view(chart: Chart, at: TableId, wishes: WishCounts) -> TableView {
   claim result.id == at
   claim every id, guest in chart.guests {
     times_listed(result.guests, id) == if guest.is_seated and guest.table == at { 1 } else { 0 }
@@ -69,6 +72,7 @@ fn table_view(chart: Chart, at: TableId) -> TableView {
     name: chart.tables[at].name,
     seats: chart.tables[at].seats,
     overflow: chart.overflow(at),
+    wishes,
     guests: guests_where(chart, guest => guest.sits_at(at)),
   }
 }

@@ -132,6 +132,18 @@ pub fn Family.sitters(self) -> Text {
     .join("; ")
 }
 
+// The wishes that are met and broken at each table on someone's chart, as in "A 2 1; B 0 0".
+pub fn Family.wish_counts(self, by: TestClient) -> Text {
+  json.parse(by.get(@at("chart")).body)
+    .at("tables")
+    .items()
+    .map(shown => {
+      counts = shown.at("wishes")
+      "{shown.at("name").text()} {counts.at("met").int()} {counts.at("broken").int()}"
+    })
+    .join("; ")
+}
+
 pub fn Family.wish(
   self,
   by: TestClient,

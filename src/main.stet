@@ -26,9 +26,10 @@ import ./wishes
 // A party's private rows can only be read for one of its helpers, through access.stet.
 claim never uses private_rows.read_as except [access.viewer_for, access.writer_for]
 
-// Wishes are looked at only by the four replies that privacy.stet has a proof for.
+// Wishes are looked at only by the five replies that privacy.stet has a proof for.
 claim never uses state.State.wishes_at except [
   wishes.list_reply,
+  planning.chart_reply,
   moves.repairs_reply,
   moves.plan_reply,
 ]

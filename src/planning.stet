@@ -37,10 +37,16 @@ fn show_chart(caller: Caller, request: Request, party: Str) -> ChartView {
 pub fn chart_reply(state: State, caller: Caller, party: Str) -> ChartView {
   claim succeeds == (state.helpers.get((party, caller.id)) is some(:host) | some(:relative))
   claim if succeeds {
-    state.saved_chart(party) is some(saved) and identical(result, ChartView(saved))
+    state.saved_chart(party) is some(saved)
+      and identical(
+        result,
+        ChartView(saved, access.wishes(state, access.viewer_for(state, caller, party, :plan))),
+      )
   }
 
-  ChartView(access.chart(state, access.viewer_for(state, caller, party, :plan)))
+  // Even a count would give a wish away, so this has only those that the caller may see.
+  viewer = access.viewer_for(state, caller, party, :plan)
+  ChartView(access.chart(state, viewer), access.wishes(state, viewer))
 }
 
 fn show_meals(caller: Caller, request: Request, party: Str) -> MealCounts {

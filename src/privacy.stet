@@ -42,12 +42,11 @@ fn outcome<T>(reply: fn() -> T fails error.Error) -> Outcome<T> {
   :replied(reply() catch refusal { return :refused(refusal) })
 }
 
-// Every GET route, apart from wishes, repairs and plans, which are below. Add a case for each new
-// one.
+// Every GET route, apart from wishes, the chart, repairs and plans, which are below. Add a case for
+// each new one.
 pub type Get =
   | parties(from: Text)
   | helpers(party: Text)
-  | chart(party: Text)
   | meals(party: Text)
   | disputes(party: Text)
 
@@ -55,7 +54,6 @@ fn reply_to(state: State, accounts: Members, caller: SignedIn<Text>, get: Get) -
   match get {
     :parties(from) => http.json_of(200, parties.list_reply(state, caller, from))
     :helpers(party) => http.json_of(200, helpers.list_reply(state, accounts, caller, party))
-    :chart(party) => http.json_of(200, planning.chart_reply(state, caller, party))
     :meals(party) => http.json_of(200, planning.meals_reply(state, caller, party))
     :disputes(party) => http.json_of(200, moves.disputes_reply(state, caller, party))
   }
@@ -77,7 +75,7 @@ pub fn reads_ignore_wishes(
   proof_only(identical(before, after))
 }
 
-pub fn list_ignores_hidden_wishes(
+pub fn list_and_chart_ignore_hidden_wishes(
   state: State,
   rewrite: Rewrite,
   caller: SignedIn<Text>,
@@ -88,6 +86,8 @@ pub fn list_ignores_hidden_wishes(
   other = rewritten(state, rewrite)
   before = outcome(() => wishes.list_reply(state, caller, party))
   after = outcome(() => wishes.list_reply(other, caller, party))
+  chart_before = outcome(() => planning.chart_reply(state, caller, party))
+  chart_after = outcome(() => planning.chart_reply(other, caller, party))
 
   // The two lists have the same wishes, in order of id, so they're the same list.
   if outcome(() => access.viewer_for(state, caller, party, :plan)) is :replied(viewer) {
@@ -101,7 +101,11 @@ pub fn list_ignores_hidden_wishes(
     }
   }
 
-  proof_only(if is_hidden(rewrite, state, caller.id) { identical(before, after) })
+  proof_only(
+    if is_hidden(rewrite, state, caller.id) {
+      identical(before, after) and identical(chart_before, chart_after)
+    }
+  )
 }
 
 fn try_deleting(state: State, tx: Tx, party: Str, id: Str) -> Response {
