@@ -67,6 +67,18 @@ fn Party.plan(self) -> List<Move> {
   found.moves
 }
 
+// The sum of every table's counts of met and broken wishes.
+fn Party.wishes_counted(self) -> Int {
+  asked = Clock.monotonic()
+  body = @api.get("/parties/{@id}/chart").body
+  if Clock.monotonic() - asked > 200ms { panic("the chart took over a fifth of a second") }
+  json.parse(body)
+    .at("tables")
+    .items()
+    .map(shown => shown.at("wishes").at("met").int() + shown.at("wishes").at("broken").int())
+    .sum()
+}
+
 fn Party.check_size(self, page: Str, list: Str, size: Int) {
   if @read(page).at(list).items().count() != size { panic("a list has the wrong size") }
 }
@@ -213,6 +225,10 @@ fn main() {
   seating = List.filled_by(500, i => Move { guest: couples[i], from: none, to: tables[i % 200] })
   for batch in seating.chunks(50) { party.submit(batch, "applied") }
   lap(edit since, "10 batches of 50 moves")
+
+  // Each wish's guests are at different tables, so it counts at two.
+  if party.wishes_counted() != 4_000 { panic("the chart miscounted the wishes") }
+  lap(edit since, "a chart with 2,000 wishes")
 
   for i in 0..1_000 {
     stale = couples[i / 200..][..50].map(guest => Move { guest, from: none, to: tables[i % 200] })
