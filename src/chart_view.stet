@@ -53,6 +53,18 @@ pub fn ChartView.new(chart: Chart, wishes: [(Text, Wish)]) -> ChartView {
     }
   }
 
+  // The counts are for that same seating.
+  claim every shown in result.tables { shown.wishes.are_for(shown.id, chart, wishes) }
+
+  // Nobody is sent to rearrange a table that has no attending guest.
+  claim every shown in result.tables {
+    if every _, guest in chart.guests {
+      guest.table != shown.id or guest.card.reply is not :attending
+    } {
+      shown.wishes.met == 0 and shown.wishes.broken == 0
+    }
+  }
+
   counts = wishing.counts_by_table(chart, wishes)
   ChartView {
     tables: chart.tables.keys().map(at => table_view(chart, at, counts[at])),

@@ -86,8 +86,6 @@ pub fn list_and_chart_ignore_hidden_wishes(
   other = rewritten(state, rewrite)
   before = outcome(() => wishes.list_reply(state, caller, party))
   after = outcome(() => wishes.list_reply(other, caller, party))
-  chart_before = outcome(() => planning.chart_reply(state, caller, party))
-  chart_after = outcome(() => planning.chart_reply(other, caller, party))
 
   // The two lists have the same wishes, in order of id, so they're the same list.
   if outcome(() => access.viewer_for(state, caller, party, :plan)) is :replied(viewer) {
@@ -101,6 +99,8 @@ pub fn list_and_chart_ignore_hidden_wishes(
     }
   }
 
+  chart_before = outcome(() => planning.chart_reply(state, caller, party))
+  chart_after = outcome(() => planning.chart_reply(other, caller, party))
   proof_only(
     if is_hidden(rewrite, state, caller.id) {
       identical(before, after) and identical(chart_before, chart_after)

@@ -24,11 +24,30 @@ pub fn Wish.standing(self, chart: Chart) -> Standing {
 
 pub data WishCounts is Json { met: Int = 0, broken: Int = 0 }
 
-// Every table gets an entry. A wish counts once at each table that has either of its guests.
+// These count each wish that has a guest at the table once, unless it's pending, and no other.
+pub spec fn WishCounts.are_for(self, at: TableId, chart: Chart, wishes: [(Text, Wish)]) -> Bool {
+  @met == wishes.count(((_, wish)) => wish.stands_at(at, chart, :met))
+    and @broken == wishes.count(((_, wish)) => wish.stands_at(at, chart, :broken))
+}
+
+spec fn Wish.stands_at(self, at: TableId, chart: Chart, standing: Standing) -> Bool {
+  chart.guests.get(@first) is some(first)
+    and chart.guests.get(@second) is some(second)
+    and (first.table == at or second.table == at)
+    and @standing(chart) == standing
+}
+
 pub fn counts_by_table(chart: Chart, wishes: [(Text, Wish)]) -> Map<TableId, WishCounts> {
-  var counts = Map<TableId, WishCounts>()
-  for at, _ in chart.tables { counts[at] = WishCounts {} }
-  for (_, wish) in wishes {
+  claim every at, _ in chart.tables {
+    result.get(at) is some(counted) and counted.are_for(at, chart, wishes)
+  }
+
+  var counts = Map.of(chart.tables.keys(), at => (copy at, WishCounts {}))
+  for done, (_, wish) in wishes {
+    invariant every at, _ in chart.tables {
+      counts.get(at) is some(counted) and counted.are_for(at, chart, wishes[..done])
+    }
+
     (first, second) = (chart.guests[wish.first].table, chart.guests[wish.second].table)
     standing = wish.standing(chart)
     if first is some(at) { counts[at].add(standing) }
