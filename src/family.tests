@@ -64,6 +64,16 @@ pub fn Family.add_guest(self, name: Str) -> Text {
     .text_at("id")
 }
 
+// Adds a child who is attending.
+pub fn Family.add_child(self, name: Str, adult: Str) -> Text {
+  child = json.object().put("name", name).put("reply", "attending").put("adult", adult).finish()
+  @aunt.post(@at("guests"), child).text_at("id")
+}
+
+pub fn Family.set_adult(self, child: Str, adult: Str) -> Reply {
+  @host.put(@at("guests/{child}/adult"), field("guest", adult))
+}
+
 pub fn Family.reply(self, guest: Str, reply: Str) {
   expect @uncle.patch(@at("guests/{guest}"), field("reply", reply)).status() == 200
 }
@@ -102,11 +112,7 @@ pub fn Family.add_guest_at(self, name: Str, at: Str) -> Text {
 // Adds an adult and two children, moves them to a table, and returns the children.
 pub fn Family.add_three_at(self, at: Str) -> List<Text> {
   mom = @add_guest("Mom")
-  children = ["Kid", "Tot"].map(name => {
-    child = json.object().put("name", name).put("reply", "attending").put("adult", mom).finish()
-    @aunt.post(@at("guests"), child).text_at("id")
-  })
-
+  children = ["Kid", "Tot"].map(name => @add_child(name, mom))
   expect @move(@aunt, mom, none, at).text_at("outcome") == "applied"
   children
 }
@@ -130,6 +136,20 @@ pub fn Family.sitters(self) -> Text {
       line
     })
     .join("; ")
+}
+
+// Who waits for room, and where, as in "Ann at B, Bo at B".
+pub fn Family.waiters(self) -> Text {
+  chart = json.parse(@chart().body)
+  names = Map.of(chart.at("tables").items().list(), shown => {
+    (Text(shown.at("id").text()), Text(shown.at("name").text()))
+  })
+
+  chart.at("unseated")
+    .items()
+    .filter(guest => guest.at("needs").text() == "room")
+    .map(guest => "{guest.at("name").text()} at {names[guest.at("table").text()]}")
+    .join(", ")
 }
 
 // The wishes that are met and broken at each table on someone's chart, as in "A 2 1; B 0 0".

@@ -969,3 +969,22 @@ test "a chart that races a guest's deletion counts their wish only if it shows t
     expect chart.int_at("tables.0.wishes.met") == chart.int_at("tables.1.guests.size")
   })
 }
+
+test "a child and their new adult wait together for the last seat, and a plan seats both"
+    with scenarios {
+  with_server(() => {
+    family = Family()
+    (a, _) = (family.add_table("A", 2), family.add_table("B", 8))
+    mum = family.add_guest("Mum")
+    kit = family.add_child("Kit", mum)
+    expect family.move(family.aunt, mum, none, a).status() == 200
+    family.reply(mum, "declined")
+    _ = family.add_guest_at("Zed", a)
+
+    expect family.set_adult(kit, family.add_guest("Aunt")).status() == 200
+    expect family.sitters() == "A Zed; B" and family.waiters() == "Kit at A, Aunt at A"
+    expect family.aunt.get(family.at("plan")).json_at("left") == "[]"
+    expect family.aunt.post(family.at("moves"), family.whole_plan()).status() == 200
+    expect family.sitters() == "A Zed; B Kit Aunt"
+  })
+}
