@@ -34,6 +34,18 @@ pub spec fn keeps_sitters_in_place(before: Chart, after: Chart) -> Bool {
   }
 }
 
+// If a guest has sat down, nobody in their group is left waiting for room.
+pub spec fn seats_groups_together(before: Chart, after: Chart) -> Bool {
+  every id, now in after.guests {
+    if now.is_seated
+        and not (before.guests.get(id) is some(was) and was.is_seated and was.table == now.table) {
+      every _, other in after.guests {
+        if other.group == now.group and after.can_sit(other) { other.is_seated }
+      }
+    }
+  }
+}
+
 // No table changes, and no guest is deleted, pinned, unpinned, relinked or given another adult.
 pub spec fn keeps_arrangements(before: Chart, after: Chart) -> Bool {
   identical(after.tables, before.tables) and every id, was in before.guests {

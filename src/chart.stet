@@ -82,6 +82,7 @@ pub type Chart {
   claim every method except [make_moves, place_group, link, set_adult, remove_table] {
     changes.moves_nobody(old self, self)
   }
+  claim every method { changes.seats_groups_together(old self, self) }
   claim every method { changes.records_moves(old self, self) }
   claim every method { changes.records_links(old self, self) }
 
@@ -356,6 +357,7 @@ pub Move is Json { writes_null = true }
 // Moves change no table, reply or link, and leave pinned guests and other groups where they were.
 pub spec fn moves_only_movers(before: Chart, after: Chart, moves: [Move]) -> Bool {
   identical(after.tables, before.tables)
+    and changes.seats_groups_together(before, after)
     and changes.records_moves(before, after)
     and every id: GuestId { after.guests.has(id) == before.guests.has(id) }
     and every id, was in before.guests {

@@ -267,6 +267,13 @@ pub State is saved_state.Stored {
         }
       }
 
+      // A group's members who wait for room sit down together or not at all.
+      proved require every party: Text {
+        if before.saved_chart(party) is some(was) and after.saved_chart(party) is some(now) {
+          changes.seats_groups_together(was, now)
+        }
+      }
+
       // Every move and link is recorded, so that a merge can tell which moves are older.
       proved require every party: Text {
         if before.saved_chart(party) is some(was) and after.saved_chart(party) is some(now) {
