@@ -24,10 +24,11 @@
 18. The same chart and wishes always give the same plan.
 19. The chart's counts of wishes go with the seating that's shown in the same reply.
 20. No wish is counted twice at one table, or at a table where neither of its guests is.
+21. Whatever the edit, a group's members who wait for room sit down together or not at all.
 
 ## Other rules
 - A seat is a place at a table, and not a numbered chair. Only attending guests take seats or count as meals.
-- Guests who have just been moved get first call on free seats. Other waiting groups follow in the order of the guest list, and a group's waiting members sit down together or not at all.
+- Guests who have just been moved get first call on free seats. Other waiting groups follow in the order of the guest list.
 - A guest who declines keeps their links, their pin and their place with their group. If they accept again they go back to that table, and wait if it's full.
 - A pin needs a table, holds the guest's whole group there, and lasts until a host removes it. A table with a pinned guest can't be deleted.
 - A pin doesn't promise a seat. When a table shrinks below its sitters, each group's sitters keep their seats if they all still fit, starting with the groups that have a pin, even a declined guest's. Those who were waiting come after them. A deleted table's guests become unseated.

@@ -79,9 +79,14 @@ pub type Chart {
   }
   claim every method { changes.keeps_pinned_in_place(old self, self) }
   claim every method except [set_card] { changes.keeps_replies(old self, self) }
-  claim every method except [make_moves, place_group, link, set_adult, remove_table] {
-    changes.moves_nobody(old self, self)
-  }
+  claim every method except [
+    make_moves,
+    place_group,
+    link,
+    bring_together,
+    set_adult,
+    remove_table,
+  ] { changes.moves_nobody(old self, self) }
   claim every method { changes.seats_groups_together(old self, self) }
   claim every method { changes.records_moves(old self, self) }
   claim every method { changes.records_links(old self, self) }
@@ -256,8 +261,17 @@ pub fn Chart.set_pinned(edit self, id: GuestId, is_pinned: Bool) {
   @guests[id].is_pinned = is_pinned
 }
 
-// Joins two guests' groups, at the other's table, or at this guest's if the other has none.
 pub fn Chart.link(edit self, id: GuestId, other: GuestId) {
+  claim if succeeds { @guests.get(id)?.group == @guests.get(other)?.group }
+  claim every guest: GuestId { @guests.get(guest)?.adult == (old @guests).get(guest)?.adult }
+
+  @bring_together(id, other)
+  @seat_waiting()
+}
+
+// Joins two guests' groups, at the other's table, or at this guest's if the other has none. It
+// gives out no seats, since the edit may yet change who needs one.
+fn Chart.bring_together(edit self, id: GuestId, other: GuestId) {
   claim if succeeds { @guests.get(id)?.group == @guests.get(other)?.group }
   claim every guest: GuestId { @guests.get(guest)?.adult == (old @guests).get(guest)?.adult }
 
@@ -279,7 +293,6 @@ pub fn Chart.link(edit self, id: GuestId, other: GuestId) {
   prove changes.records_links(old self, self)
   prove changes.records_moves(old self, self)
   prove every guest: GuestId { @guests.get(guest)?.adult == (old @guests).get(guest)?.adult }
-  @seat_waiting()
 }
 
 // Makes one group of two that are at the same table.
@@ -337,9 +350,13 @@ pub fn Chart.set_adult(edit self, child: GuestId, adult: GuestId) {
 
   _ = @find_adult(adult)
   @check_childless(child)
-  @link(child, adult)
+  changes_tables = @find_guest(child).table != @guests[adult].table
+  @bring_together(child, adult)
   if not @guests[adult].is_seated { @guests[child].is_seated = false }
   @guests[child].adult = adult
+
+  // The guests who moved sit first, or someone who's waiting could take the child's own seat.
+  if changes_tables { @seat_group_of(child) }
   @seat_waiting()
 }
 

@@ -112,6 +112,12 @@ test "a child whose adult declined gets a seat with a new one" {
   expect show(chart) == "A; B kid aunt"
 }
 
+test "a child keeps their seat if their new adult can have the one next to it" {
+  var chart = sketch("A2 kid ann+bo; - aunt")
+  chart.set_adult("kid", "aunt")
+  expect show(chart) == "A kid (ann) (bo) aunt"
+}
+
 fn is_waiting(chart: Chart, guest: Guest) -> Bool {
   has_adult = guest.adult is not some(adult) or chart.guests[adult].card.reply is :attending
   guest.card.reply is :attending and has_adult and not guest.is_seated
