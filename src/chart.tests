@@ -118,6 +118,12 @@ test "a child keeps their seat if their new adult can have the one next to it" {
   expect show(chart) == "A kid (ann) (bo) aunt"
 }
 
+test "a child who gets another adult takes nobody along" {
+  var chart = sketch("A3 mum+stepdad+kit<; B3 dad")
+  chart.set_adult("kit", "dad")
+  expect show(chart) == "A mum stepdad; B kit dad"
+}
+
 fn is_waiting(chart: Chart, guest: Guest) -> Bool {
   has_adult = guest.adult is not some(adult) or chart.guests[adult].card.reply is :attending
   guest.card.reply is :attending and has_adult and not guest.is_seated

@@ -70,6 +70,10 @@ pub fn Family.add_child(self, name: Str, adult: Str) -> Text {
   @aunt.post(@at("guests"), child).text_at("id")
 }
 
+pub fn Family.link(self, guest: Str, other: Str) {
+  expect @host.put(@at("guests/{guest}/link"), field("guest", other)).status() == 200
+}
+
 pub fn Family.set_adult(self, child: Str, adult: Str) -> Reply {
   @host.put(@at("guests/{child}/adult"), field("guest", adult))
 }
@@ -136,6 +140,18 @@ pub fn Family.sitters(self) -> Text {
       line
     })
     .join("; ")
+}
+
+// The groups of those who have seats, as in "Ann+Bo Cy".
+pub fn Family.seated_groups(self) -> Text {
+  var groups = Map<Int, List<Text>>()
+  for shown in json.parse(@chart().body).at("tables").items() {
+    for guest in shown.at("guests").items() {
+      groups.get_or_insert(guest.at("group").int(), []).push(guest.at("name").text())
+    }
+  }
+
+  groups.values().map(names => names.join("+")).join(" ")
 }
 
 // Who waits for room, and where, as in "Ann at B, Bo at B".

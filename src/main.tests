@@ -988,3 +988,29 @@ test "a child and their new adult wait together for the last seat, and a plan se
     expect family.sitters() == "A Zed; B Kit Aunt"
   })
 }
+
+test "a child who gets another adult leaves their family where it is, unless the child is pinned"
+    with scenarios {
+  is_kit_pinned = each(false, true)
+  with_server(() => {
+    family = Family()
+    (a, b) = (family.add_table("A", 8), family.add_table("B", 3))
+    mum = family.add_guest_at("Mum", a)
+    family.link(family.add_guest("Stepdad"), mum)
+    (kit, _) = (family.add_child("Kit", mum), family.add_child("Liv", mum))
+    dad = family.add_guest_at("Dad", b)
+    pinned = if is_kit_pinned { kit } else { mum }
+    expect family.host.put(family.at("guests/{pinned}/pin"), "").status() == 200
+
+    before = family.chart().body
+    reply = family.set_adult(kit, dad)
+    if is_kit_pinned {
+      expect reply.status() == 409 and reply.text_at("error") == "pinned"
+      expect family.chart().body == before
+    } else {
+      expect reply.status() == 200 and reply.text_at("adult") == dad
+      expect family.sitters() == "A Mum Stepdad Liv; B Kit Dad"
+      expect family.seated_groups() == "Mum+Stepdad+Liv Kit+Dad"
+    }
+  })
+}
