@@ -46,6 +46,27 @@ pub spec fn seats_groups_together(before: Chart, after: Chart) -> Bool {
   }
 }
 
+// If a child's adult is replaced, the rest of the child's old group keep their table and their
+// seats, and nobody new is linked to them.
+pub spec fn spares_old_groups(before: Chart, after: Chart) -> Bool {
+  every id, child in before.guests {
+    if child.adult is not none
+        and after.guests.get(id)?.adult is not none
+        and after.guests.get(id)?.adult != child.adult {
+      every other, was in before.guests {
+        if other != id and was.group == child.group {
+          after.guests.get(other) is some(now)
+            and now.table == was.table
+            and (now.is_seated or not was.is_seated)
+            and every each, member in after.guests {
+              if member.group == now.group { before.guests.get(each)?.group == was.group }
+            }
+        }
+      }
+    }
+  }
+}
+
 // No table changes, and no guest is deleted, pinned, unpinned, relinked or given another adult.
 pub spec fn keeps_arrangements(before: Chart, after: Chart) -> Bool {
   identical(after.tables, before.tables) and every id, was in before.guests {

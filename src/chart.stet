@@ -88,6 +88,7 @@ pub type Chart {
     remove_table,
   ] { changes.moves_nobody(old self, self) }
   claim every method { changes.seats_groups_together(old self, self) }
+  claim every method { changes.spares_old_groups(old self, self) }
   claim every method { changes.records_moves(old self, self) }
   claim every method { changes.records_links(old self, self) }
 

@@ -148,3 +148,59 @@ test "after any edits, groups are whole and nobody waits for seats that are free
     }
   }
 }
+
+fn group_of(chart: Chart, id: GuestId) -> Set<GuestId> {
+  Set.of(chart.guests.filter((_, guest) => guest.group == chart.guests[id].group).keys())
+}
+
+// Only a child's first adult takes in the child's whole group.
+fn expect_joins_adult(before: Chart, child: GuestId, adult: GuestId) {
+  joining = if before.guests[child].adult is none {
+    group_of(before, child)
+  } else {
+    Set.of([child])
+  }
+
+  joined = group_of(before, adult).union(joining)
+  at = before.guests[adult].table else before.guests[child].table
+  moves_a_pin =
+    before.guests.any((id, guest) => joined.has(id) and guest.is_pinned and guest.table != at)
+
+  var after = copy before
+  after.set_adult(child, adult) catch refusal {
+    expect moves_a_pin and refusal.client_code() == "pinned"
+    return
+  }
+
+  expect not moves_a_pin and after.guests[child].adult == adult
+  for id, was in before.guests {
+    if joined.has(id) {
+      expect group_of(after, id) == joined and after.guests[id].table == at
+    } else {
+      expect group_of(after, id) == group_of(before, id).difference(joined)
+      expect after.guests[id].table == was.table
+    }
+
+    if was.is_seated and was.table == after.guests[id].table and id != child {
+      expect after.guests[id].is_seated
+    }
+  }
+}
+
+test "after any edits, any child joins any adult, and nobody else is disturbed" (
+  steps: List<Step>,
+) {
+  var chart = sketch("A4 mom+dad+kid<; B2 ann+bo<; C2; - cy")
+  for step in steps {
+    var edited = copy chart
+    take_step(edit edited, step) catch _ { continue }
+    chart = edited
+  }
+
+  for child, _ in chart.guests {
+    if chart.guests.any((_, guest) => guest.adult == child) { continue }
+    for adult, found in chart.guests {
+      if adult != child and found.adult is none { expect_joins_adult(chart, child, adult) }
+    }
+  }
+}

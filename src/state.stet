@@ -274,6 +274,13 @@ pub State is saved_state.Stored {
         }
       }
 
+      // Replacing a child's adult never moves or unseats anyone else in the child's old group.
+      proved require every party: Text {
+        if before.saved_chart(party) is some(was) and after.saved_chart(party) is some(now) {
+          changes.spares_old_groups(was, now)
+        }
+      }
+
       // Every move and link is recorded, so that a merge can tell which moves are older.
       proved require every party: Text {
         if before.saved_chart(party) is some(was) and after.saved_chart(party) is some(now) {
