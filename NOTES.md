@@ -25,6 +25,7 @@
 19. The chart's counts of wishes go with the seating that's shown in the same reply.
 20. No wish is counted twice at one table, or at a table where neither of its guests is.
 21. Whatever the edit, a group's members who wait for room sit down together or not at all.
+22. Replacing a child's adult never moves or unseats anyone else in the child's old group.
 
 ## Other rules
 - A seat is a place at a table, and not a numbered chair. Only attending guests take seats or count as meals.
@@ -32,7 +33,8 @@
 - A guest who declines keeps their links, their pin and their place with their group. If they accept again they go back to that table, and wait if it's full.
 - A pin needs a table, holds the guest's whole group there, and lasts until a host removes it. A table with a pinned guest can't be deleted.
 - A pin doesn't promise a seat. When a table shrinks below its sitters, each group's sitters keep their seats if they all still fit, starting with the groups that have a pin, even a declined guest's. Those who were waiting come after them. A deleted table's guests become unseated.
-- Linking a guest, or giving a child an adult, joins their two groups at the other guest's table, or at the first one's if the other has none. Unlinking an adult takes their children along.
+- Linking a guest, or giving a child their first adult, joins their two groups at the other guest's table, or at the first one's if the other has none. Unlinking an adult takes their children along.
+- A child whose adult is replaced by one from another group is the only one to leave the old group, and joins the new adult's in the same way. Only the child's own pin can stop that. After `DELETE /guests/:id/adult`, their next adult counts as their first.
 - A child has one required adult, who can't be a child too, and can't be deleted while they have that job.
 - Replies, meals and names aren't disputed: the latest edit of each field wins.
 - `version` is optional, so that older clients still work. To keep rule 6, even an up-to-date move without one is disputed if its guest has been at `from` before, was linked there, or is at a table after leaving ten different ones. It isn't disputed for a new guest in the group, a link between guests who have never had a table, or a guest whose table was deleted. Moves and links from before versions were added aren't remembered.

@@ -328,22 +328,28 @@ fn Chart.join_groups(edit self, joining: Int, joined: Int, at: TableId?) {
   }
 }
 
-// Gives a guest and their children a group of their own. Nobody changes tables.
 pub fn Chart.unlink(edit self, id: GuestId) {
   if @find_guest(id).adult is not none {
     fail error.conflict("A child stays with their required adult.", code: "needs_adult")
   }
+
+  @split_off(id)
+  @seat_waiting()
+}
+
+// Gives a guest and their children a group of their own. Nobody changes tables or seats.
+fn Chart.split_off(edit self, id: GuestId) {
+  proved require @guests.get(id) is some(found) and found.adult is none
 
   group = @next_group
   @next_group += 1
   for other, edit guest in @guests {
     if other == id or guest.adult == id { guest.group = group }
   }
-
-  @seat_waiting()
 }
 
-// Gives a child a required adult, and links the two.
+// Gives a child a required adult, and links the two. A child who had one in another group leaves
+// that group behind. If this fails, discard the chart, since they may have left it already.
 pub fn Chart.set_adult(edit self, child: GuestId, adult: GuestId) {
   if child == adult {
     fail error.conflict("A child can't be their own adult.", code: "not_an_adult")
@@ -352,6 +358,11 @@ pub fn Chart.set_adult(edit self, child: GuestId, adult: GuestId) {
   _ = @find_adult(adult)
   @check_childless(child)
   changes_tables = @find_guest(child).table != @guests[adult].table
+  if @guests[child].adult is not none and @guests[child].group != @guests[adult].group {
+    @guests[child].adult = none
+    @split_off(child)
+  }
+
   @bring_together(child, adult)
   if not @guests[adult].is_seated { @guests[child].is_seated = false }
   @guests[child].adult = adult
