@@ -113,6 +113,17 @@ pub fn Family.add_guest_at(self, name: Str, at: Str) -> Text {
   guest
 }
 
+// The version that the chart shows now for a guest who has a seat.
+pub fn Family.version(self, guest: Str) -> Int {
+  for shown in json.parse(@chart().body).at("tables").items() {
+    for sitter in shown.at("guests").items() {
+      if sitter.at("id").text() == guest { return sitter.at("version").int() }
+    }
+  }
+
+  panic("the guest has no seat")
+}
+
 // Adds an adult and two children, moves them to a table, and returns the children.
 pub fn Family.add_three_at(self, at: Str) -> List<Text> {
   mom = @add_guest("Mom")

@@ -1014,3 +1014,107 @@ test "a child who gets another adult leaves their family where it is, unless the
     }
   })
 }
+
+data Couple { family: Family, a: Text, b: Text, ann: Text, bo: Text, cy: Text, di: Text }
+
+// Ann sits at A, which has two seats, and is linked to Bo. Cy and Di sit at B.
+fn Couple.new(bos_reply: Str, seats_at_b: Int) -> Couple {
+  family = Family()
+  (a, b) = (family.add_table("A", 2), family.add_table("B", seats_at_b))
+  (ann, bo) = (family.add_guest_at("Ann", a), family.add_guest("Bo"))
+  family.reply(bo, bos_reply)
+  family.link(bo, ann)
+  (cy, di) = (family.add_guest_at("Cy", b), family.add_guest_at("Di", b))
+  Couple { family, a, b, ann, bo, cy, di }
+}
+
+// The body that swaps Ann and Cy, made from the chart as it is now.
+fn Couple.swap(self) -> Text {
+  moving([(@ann, @a, @b), (@cy, @b, @a)], [@family.version(@ann), @family.version(@cy)])
+}
+
+test "a swap that unseats a couple is left to a host, unless its sender saw that both accepted"
+    with scenarios {
+  saw_bo_accept = each(false, true)
+  with_server(() => {
+    couple = Couple("awaited", 2)
+    (family, early) = (couple.family, couple.swap())
+    family.reply(couple.bo, "attending")
+    power_loss()
+    start([])
+
+    reply = family.aunt.post(family.at("moves"), if saw_bo_accept { couple.swap() } else { early })
+    if saw_bo_accept {
+      expect reply.status() == 200 and reply.text_at("outcome") == "applied"
+    } else {
+      expect reply.status() == 202 and reply.text_at("outcome") == "disputed"
+      expect family.sitters() == "A Ann Bo; B Cy Di"
+      verdict = family.at("disputes/{reply.text_at("dispute")}/verdict")
+      expect family.host.post(verdict, field("verdict", "accepted")).status() == 204
+    }
+
+    expect family.sitters() == "A Cy; B Di" and family.waiters() == "Ann at B, Bo at B"
+  })
+}
+
+test "a swap from before a partner accepted is applied if there's room for both" with scenarios {
+  with_server(() => {
+    couple = Couple("awaited", 3)
+    (family, early) = (couple.family, couple.swap())
+    family.reply(couple.bo, "attending")
+    reply = family.aunt.post(family.at("moves"), early)
+    expect reply.status() == 200 and reply.text_at("outcome") == "applied"
+    expect family.sitters() == "A Cy; B Ann Bo Di"
+  })
+}
+
+test "a swap of couples is disputed once one is unlinked, but not once a partner declines"
+    with scenarios {
+  is_unlinked = each(true, false)
+  with_server(() => {
+    couple = Couple("attending", 2)
+    family = couple.family
+    family.link(couple.di, couple.cy)
+    early = couple.swap()
+    if is_unlinked {
+      expect family.host.delete(family.at("guests/{couple.bo}/link")).status() == 200
+    } else {
+      family.reply(couple.bo, "declined")
+    }
+
+    reply = family.aunt.post(family.at("moves"), early)
+    expect (reply.status(), family.sitters())
+      == if is_unlinked { (202, "A Ann Bo; B Cy Di") } else { (200, "A Cy Di; B Ann") }
+  })
+}
+
+test "a plan from before a partner accepted seats them both" with scenarios {
+  with_server(() => {
+    family = Family()
+    (_, ann, bo) = (family.add_table("A", 2), family.add_guest("Ann"), family.add_guest("Bo"))
+    family.reply(bo, "awaited")
+    family.link(bo, ann)
+    plan = family.whole_plan()
+    family.reply(bo, "attending")
+    reply = family.aunt.post(family.at("moves"), plan)
+    expect reply.status() == 200 and reply.text_at("outcome") == "applied"
+    expect family.sitters() == "A Ann Bo"
+  })
+}
+
+test "a swap that races a partner's acceptance never costs anyone their seat" with scenarios {
+  with_server(() => {
+    couple = Couple("awaited", 2)
+    (family, early) = (couple.family, couple.swap())
+    (reply, _) = simulate(
+      only: [],
+      () => tasks.all(
+        () => family.aunt.post(family.at("moves"), early),
+        () => family.reply(couple.bo, "attending"),
+      ),
+    )
+
+    ending = (reply.status(), family.sitters())
+    expect ending == (200, "A Cy; B Ann Di") or ending == (202, "A Ann Bo; B Cy Di")
+  })
+}
