@@ -1,6 +1,6 @@
 // Terms for what one change does to a party's chart. `State.rules` uses them to say what no route
 // may save.
-import ./chart { Chart, Guest, TableId }
+import ./chart { Chart, Guest, GuestId, TableId }
 
 pub spec fn keeps_pinned_in_place(before: Chart, after: Chart) -> Bool {
   every id, was in before.guests {
@@ -112,6 +112,27 @@ pub spec fn records_links(before: Chart, after: Chart) -> Bool {
           and if before.guests.has(other) and not is_never_placed(joiner) {
             now.trail.has_stayed(was.table)
           }
+      }
+    }
+  }
+}
+
+pub type Membership = outsider | can_sit | cannot_sit
+
+// What `other` is to the group of the guest `id`.
+pub spec fn membership(chart: Chart, id: GuestId, other: GuestId) -> Membership {
+  member = chart.guests.get(other) else return :outsider
+  if chart.guests.get(id)?.group != member.group { return :outsider }
+  if chart.can_sit(member) { :can_sit } else { :cannot_sit }
+}
+
+// A guest's version goes up at any change in who is in their group, or in which of them can sit.
+pub spec fn records_group_changes(before: Chart, after: Chart) -> Bool {
+  every id, was in before.guests {
+    every other: GuestId {
+      if after.guests.get(id) is some(now)
+          and membership(before, id, other) != membership(after, id, other) {
+        now.trail.version > was.trail.version
       }
     }
   }

@@ -91,6 +91,7 @@ pub type Chart {
   claim every method { changes.spares_old_groups(old self, self) }
   claim every method { changes.records_moves(old self, self) }
   claim every method { changes.records_links(old self, self) }
+  claim every method { changes.records_group_changes(old self, self) }
 
 pub Chart is store.Row
 pub Chart is Equal

@@ -256,3 +256,98 @@ test "no four edits of two guests let an old move overwrite a later one" {
 
   expect_no_overwrites(List.filled_by(4, _ => choices[each(0..7)]))
 }
+
+// Whether each of the guest's group can sit.
+fn group_of(chart: Chart, id: GuestId) -> Map<GuestId, Bool> {
+  members = chart.guests.filter((_, guest) => guest.group == chart.guests[id].group)
+  Map.of(members.keys(), member => (copy member, chart.can_sit(members[member])))
+}
+
+// The most that has happened to a guest since the first of some charts.
+type News = nothing | group_changed | moved_or_joined
+
+fn news_of(history: [Chart], id: GuestId) -> News {
+  var news = News.nothing
+  for index in 1..history.size {
+    (before, after) = (history[index - 1], history[index])
+    (was, now) = (group_of(before, id), group_of(after, id))
+    if before.guests[id].table != after.guests[id].table
+        or now.any((other, _) => not was.has(other)) {
+      return :moved_or_joined
+    }
+
+    if was != now { news = :group_changed }
+  }
+
+  news
+}
+
+// `moves[0]` is made from the first of these charts, and any other is up to date.
+fn expect_outcome(history: [Chart], moves: [Move]) {
+  latest = history[history.size - 1]
+  after = after_moves(latest, moves) catch _ { return }
+  costs_a_seat = latest.guests.any((id, was) => was.is_seated and not after.guests[id].is_seated)
+  expected: Outcome = match news_of(history, moves[0].guest) {
+    _ if moves.all(move => latest.guests[move.guest].table == move.to) => :already_done
+    :moved_or_joined => :disputed
+    :group_changed if costs_a_seat => :disputed
+    :group_changed | :nothing => :applied
+  }
+
+  var merged = copy latest
+  expect merge(edit merged, moves) == expected
+  expect merged == if expected is :applied { after } else { latest }
+}
+
+// Tries each guest's swaps, and their move to no table, from each chart on the way to the last.
+fn expect_outcomes(steps: [Step]) {
+  var history: List<Chart> = [sketch("A4 mom+dad+kid<; B2 ann+bo; C2 cy")]
+  for step in steps {
+    var edited = copy history[history.size - 1]
+    take_step(edit edited, step) catch _ { continue }
+    history.push(edited)
+  }
+
+  latest = history[history.size - 1]
+  for age, seen in history {
+    for id, guest in seen.guests {
+      if not history[age..].all(chart => chart.guests.has(id)) { continue }
+      move = Move { guest: id, from: guest.table, to: none, version: guest.trail.version }
+      expect_outcome(history[age..], [move])
+      for other, now in latest.guests {
+        back = Move {
+          guest: other,
+          from: now.table,
+          to: latest.guests[id].table,
+          version: now.trail.version,
+        }
+
+        expect_outcome(history[age..], [Move { ..move, to: now.table }, back])
+      }
+    }
+  }
+}
+
+test "a change in its group gets an old swap disputed just if it would cost a seat" (
+  steps: List<Step>,
+) {
+  set_time_limit(120s)
+  expect_outcomes(steps)
+}
+
+// Generated steps seldom undo a change, or make one that leaves a group as it was.
+test "any three edits of a family get an old swap disputed just when they should" {
+  choices: List<Step> = [
+    :answer(:mom, :awaited),
+    :answer(:mom, :declined),
+    :answer(:mom, :attending),
+    :answer(:kid, :declined),
+    :adult(:kid, :dad),
+    :adult(:kid, :cy),
+    :adult(:kid, none),
+    :unlink(:dad),
+    :remove(:kid),
+  ]
+
+  expect_outcomes(List.filled_by(3, _ => choices[each(0..9)]))
+}

@@ -1,5 +1,6 @@
-// Proves that a move which a merge applies overwrites no move that its sender hadn't seen, however
-// many changes came in between. Nothing calls this code.
+// Proves that a move which a merge applies overwrites no move that its sender hadn't seen, and
+// costs no seat through a change in its group that they hadn't seen, however many changes came in
+// between. Nothing calls this code.
 //
 // Throughout, `saved` is each chart that was saved, from the one that the sender saw to the latest.
 part of merge
@@ -21,6 +22,35 @@ pub proof fn overwrites_no_move(move: Move, saved: [Chart], mover: GuestId) {
   }
 }
 
+// If moves are applied and cost anyone their seat, then each that gives a version was made from a
+// chart on which its group had today's members, and the same ones could sit.
+pub proof fn costs_no_seat_unseen(moves: [Move], move: Move, saved: [Chart], other: GuestId) {
+  require saved.size > 0 and is_recorded(saved)
+  require moves.has(move) and move.version is not none and was_made_from(move, saved[0])
+  require every chart in saved { chart.guests.has(move.guest) }
+  require outcome_of(saved[saved.size - 1], moves) is :applied
+  require after_moves(saved[saved.size - 1], moves) returns after
+    and not changes.unseats_nobody(saved[saved.size - 1], after)
+
+  claim changes.membership(saved[0], move.guest, other)
+    == changes.membership(saved[saved.size - 1], move.guest, other)
+
+  same_version_same_group(saved, move.guest, other, saved.size - 1)
+}
+
+proof fn same_version_same_group(saved: [Chart], id: GuestId, other: GuestId, i: Int) {
+  require is_recorded(saved) and 0 <= i < saved.size
+  require every chart in saved { chart.guests.has(id) }
+  decreases i
+
+  claim saved[i].guests[id].trail.version >= saved[0].guests[id].trail.version
+  claim if saved[i].guests[id].trail.version == saved[0].guests[id].trail.version {
+    changes.membership(saved[0], id, other) == changes.membership(saved[i], id, other)
+  }
+
+  if i > 0 { same_version_same_group(saved, id, other, i - 1) }
+}
+
 spec fn still_applies(move: Move, saved: [Chart]) -> Bool {
   saved.size > 0
     and was_made_from(move, saved[0])
@@ -40,7 +70,9 @@ spec fn was_made_from(move: Move, seen: Chart) -> Bool {
 // `State.rules` proves this of every change.
 spec fn is_recorded(saved: [Chart]) -> Bool {
   every i in 1..saved.size {
-    changes.records_moves(saved[i - 1], saved[i]) and changes.records_links(saved[i - 1], saved[i])
+    changes.records_moves(saved[i - 1], saved[i])
+      and changes.records_links(saved[i - 1], saved[i])
+      and changes.records_group_changes(saved[i - 1], saved[i])
   }
 }
 

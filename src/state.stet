@@ -281,10 +281,13 @@ pub State is saved_state.Stored {
         }
       }
 
-      // Every move and link is recorded, so that a merge can tell which moves are older.
+      // Every move, link and change in a group is recorded, so that a merge can tell which moves
+      // are older.
       proved require every party: Text {
         if before.saved_chart(party) is some(was) and after.saved_chart(party) is some(now) {
-          changes.records_moves(was, now) and changes.records_links(was, now)
+          changes.records_moves(was, now)
+            and changes.records_links(was, now)
+            and changes.records_group_changes(was, now)
         }
       }
 
