@@ -26,6 +26,7 @@
 20. No wish is counted twice at one table, or at a table where neither of its guests is.
 21. Whatever the edit, a group's members who wait for room sit down together or not at all.
 22. Replacing a child's adult never moves or unseats anyone else in the child's old group.
+23. A move that gives a `version` never costs anyone a seat through a change in its group that its sender hadn't seen, unless a host says so.
 
 ## Other rules
 - A seat is a place at a table, and not a numbered chair. Only attending guests take seats or count as meals.
@@ -38,6 +39,7 @@
 - A child has one required adult, who can't be a child too, and can't be deleted while they have that job.
 - Replies, meals and names aren't disputed: the latest edit of each field wins.
 - `version` is optional, so that older clients still work. To keep rule 6, even an up-to-date move without one is disputed if its guest has been at `from` before, was linked there, or is at a table after leaving ten different ones. It isn't disputed for a new guest in the group, a link between guests who have never had a table, or a guest whose table was deleted. Moves and links from before versions were added aren't remembered.
+- A group changes in who can sit only if someone in it could sit and now can't, or the reverse. So an awaited guest's decline isn't such a change, and nor is a waiting guest's sitting down. A change that was undone still counts, but one from before these were recorded doesn't.
 - A host's verdict overrules another move, but not a pin or a reply. A settled dispute stays listed until it's deleted.
 - A wish is shown only to its author and the hosts. Repairs and plans weigh everyone's, though a relative might work out from them which guests someone wants together or apart.
 - Each table on the chart counts the met and the broken wishes among those that `GET /wishes` shows the same caller. A wish counts at the table of each of its guests, even one who waits for room there, and a pending wish counts nowhere. Two wishes about the same guests count as two.

@@ -83,8 +83,9 @@ pub spec fn records_moves(before: Chart, after: Chart) -> Bool {
   every id, was in before.guests {
     if after.guests.get(id) is some(now) {
       now.trail.version >= was.trail.version
+        and now.trail.oldest_safe_version() >= was.trail.oldest_safe_version()
         and if now.table != was.table {
-          now.trail.version > was.trail.version and now.trail.has_stayed(was.table)
+          now.trail.oldest_safe_version() > was.trail.version and now.trail.has_stayed(was.table)
         }
         and every at: TableId {
           if was.trail.has_stayed(at) { now.trail.has_stayed(at) }
@@ -100,15 +101,15 @@ pub spec fn is_never_placed(guest: Guest) -> Bool {
   guest.table is none and guest.trail.tables.is_empty()
 }
 
-// A guest's version goes up when anyone joins their group. Their stay ends too, unless the joiner
-// is new to the chart or has never had a table.
+// No earlier version is safe once anyone joins a guest's group. Their stay ends too, unless the
+// joiner is new to the chart or has never had a table.
 pub spec fn records_links(before: Chart, after: Chart) -> Bool {
   every id, was in before.guests {
     every other, joiner in after.guests {
       if after.guests.get(id) is some(now)
           and joiner.group == now.group
           and before.guests.get(other)?.group != was.group {
-        now.trail.version > was.trail.version
+        now.trail.oldest_safe_version() > was.trail.version
           and if before.guests.has(other) and not is_never_placed(joiner) {
             now.trail.has_stayed(was.table)
           }

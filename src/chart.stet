@@ -211,7 +211,7 @@ pub fn Chart.add_guest(edit self, id: GuestId, take card: Card, company: Company
 
   // A new guest has no move that could be overwritten, so nobody's stay ends.
   for _, edit member in @guests {
-    if member.group == guest.group { member.trail.version += 1 }
+    if member.group == guest.group { member.trail = member.trail.after_join() }
   }
 
   @next_group += 1
@@ -231,7 +231,7 @@ fn Chart.find_adult(self, id: GuestId) -> read Guest {
 pub fn Chart.set_card(edit self, id: GuestId, take card: Card) {
   claim changes.keeps_arrangements(old self, self)
 
-  _ = @find_guest(id)
+  could_sit = @can_sit(@find_guest(id))
   if card.reply is not :attending {
     for other, edit guest in @guests {
       if other == id or guest.adult == id { guest.is_seated = false }
@@ -239,7 +239,15 @@ pub fn Chart.set_card(edit self, id: GuestId, take card: Card) {
   }
 
   @guests[id].card = card
+  if @can_sit(@guests[id]) != could_sit { @record_group_change(@guests[id].group) }
   @seat_waiting()
+}
+
+// For when a group is split, loses a guest, or changes in who can sit.
+fn Chart.record_group_change(edit self, group: Int) {
+  for _, edit guest in @guests {
+    if guest.group == group { guest.trail = guest.trail.after_group_change() }
+  }
 }
 
 fn Chart.check_childless(self, id: GuestId) {
@@ -249,8 +257,9 @@ fn Chart.check_childless(self, id: GuestId) {
 }
 
 pub fn Chart.remove_guest(edit self, id: GuestId) {
-  _ = @find_guest(id)
+  group = @find_guest(id).group
   @check_childless(id)
+  @record_group_change(group)
   @guests.retain((other, _) => other != id)
   @seat_waiting()
 }
@@ -310,7 +319,7 @@ fn Chart.join_groups(edit self, joining: Int, joined: Int, at: TableId?) {
     @guests.get(id) is some(now)
       and if was.group == joining or was.group == joined {
         now == Guest { ..was, group: joined, trail: now.trail }
-          and now.trail.version > was.trail.version
+          and now.trail.oldest_safe_version() > was.trail.version
       } else {
         now == was
       }
@@ -324,7 +333,7 @@ fn Chart.join_groups(edit self, joining: Int, joined: Int, at: TableId?) {
   for _, edit guest in @guests {
     if guest.group == joining or guest.group == joined {
       guest.group = joined
-      if ends_stays { guest.trail = guest.trail.after_stay(at) } else { guest.trail.version += 1 }
+      guest.trail = if ends_stays { guest.trail.after_stay(at) } else { guest.trail.after_join() }
     }
   }
 }
@@ -341,6 +350,11 @@ pub fn Chart.unlink(edit self, id: GuestId) {
 // Gives a guest and their children a group of their own. Nobody changes tables or seats.
 fn Chart.split_off(edit self, id: GuestId) {
   proved require @guests.get(id) is some(found) and found.adult is none
+
+  shared = @guests[id].group
+  if @guests.any((other, guest) => guest.group == shared and other != id and guest.adult != id) {
+    @record_group_change(shared)
+  }
 
   group = @next_group
   @next_group += 1
@@ -359,6 +373,7 @@ pub fn Chart.set_adult(edit self, child: GuestId, adult: GuestId) {
   _ = @find_adult(adult)
   @check_childless(child)
   changes_tables = @find_guest(child).table != @guests[adult].table
+  could_sit = @can_sit(@guests[child])
   if @guests[child].adult is not none and @guests[child].group != @guests[adult].group {
     @guests[child].adult = none
     @split_off(child)
@@ -367,6 +382,7 @@ pub fn Chart.set_adult(edit self, child: GuestId, adult: GuestId) {
   @bring_together(child, adult)
   if not @guests[adult].is_seated { @guests[child].is_seated = false }
   @guests[child].adult = adult
+  if @can_sit(@guests[child]) != could_sit { @record_group_change(@guests[child].group) }
 
   // The guests who moved sit first, or someone who's waiting could take the child's own seat.
   if changes_tables { @seat_group_of(child) }
@@ -374,8 +390,9 @@ pub fn Chart.set_adult(edit self, child: GuestId, adult: GuestId) {
 }
 
 pub fn Chart.clear_adult(edit self, child: GuestId) {
-  _ = @find_guest(child)
+  could_sit = @can_sit(@find_guest(child))
   @guests[child].adult = none
+  if @can_sit(@guests[child]) != could_sit { @record_group_change(@guests[child].group) }
   @seat_waiting()
 }
 

@@ -11,17 +11,27 @@ import ./chart as charts { Chart, Guest, GuestId, Move }
 pub type Outcome =
   | applied
   | already_done  // Someone else had the same idea, so a swap isn't swapped back.
-  | disputed      // One of the guests may have been moved or linked since, so a host decides.
+  | disputed      // They could do something that their sender didn't mean, so a host decides.
 
 // The move's guest is where its sender saw them, and can't have been moved or linked since.
 spec fn is_up_to_date(chart: Chart, move: Move) -> Bool {
   chart.guests.get(move.guest) is some(guest)
     and guest.table == move.from
     and if move.version is some(version) {
-      version == guest.trail.version
+      guest.trail.oldest_safe_version() <= version <= guest.trail.version
     } else {
       not guest.trail.has_stayed(move.from)
     }
+}
+
+// The moves would cost someone their seat, and one of them is from before its guest's group
+// changed.
+spec fn unseats_unawares(chart: Chart, moves: [Move]) -> Bool {
+  moves.any(
+    move => move.version is not none and move.version != chart.guests.get(move.guest)?.trail.version
+  )
+    and after_moves(chart, moves) returns after
+    and not changes.unseats_nobody(chart, after)
 }
 
 spec fn are_made(chart: Chart, moves: [Move]) -> Bool {
@@ -44,7 +54,8 @@ pub spec fn makes(before: Chart, after: Chart, moves: [Move]) -> Bool {
 
 pub spec fn outcome_of(chart: Chart, moves: [Move]) -> Outcome {
   if are_made(chart, moves) { return :already_done }
-  if moves.all(move => is_up_to_date(chart, move)) { :applied } else { :disputed }
+  if not moves.all(move => is_up_to_date(chart, move)) { return :disputed }
+  if unseats_unawares(chart, moves) { :disputed } else { :applied }
 }
 
 pub fn merge(edit chart: Chart, moves: [Move]) -> Outcome {
@@ -72,6 +83,11 @@ pub fn merge(edit chart: Chart, moves: [Move]) -> Outcome {
   moved = after_moves(chart, moves)
   if moves.all(move => chart.guests[move.guest].table == move.to) { return :already_done }
   if moves.any(move => is_stale(move, chart.guests[move.guest])) { return :disputed }
+  if moves.any(move => missed_group_change(move, chart.guests[move.guest]))
+      and unseats_anyone(chart, moved) {
+    return :disputed
+  }
+
   chart = moved
   :applied
 }
@@ -142,6 +158,10 @@ fn strands_anyone(before: Chart, after: Chart) -> Bool {
   })
 }
 
+fn unseats_anyone(before: Chart, after: Chart) -> Bool {
+  before.guests.any((id, was) => was.is_seated and not after.guests[id].is_seated)
+}
+
 fn seats_anyone(before: Chart, after: Chart) -> Bool {
   before.guests.any((id, was) => not was.is_seated and after.guests[id].is_seated)
 }
@@ -154,7 +174,11 @@ fn moves_any_sitter(before: Chart, after: Chart) -> Bool {
 fn is_stale(move: Move, guest: Guest) -> Bool {
   if guest.table != move.from { return true }
   version = move.version else return guest.trail.has_stayed(move.from)
-  version != guest.trail.version
+  version < guest.trail.oldest_safe_version() or version > guest.trail.version
+}
+
+fn missed_group_change(move: Move, guest: Guest) -> Bool {
+  move.version is some(version) and version < guest.trail.version
 }
 
 // Returns the chart with the moves made, wherever their guests are now.

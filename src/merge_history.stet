@@ -98,7 +98,7 @@ proof fn trail_was_never_ahead(move: Move, saved: [Chart], i: Int) {
 
   claim saved[i].guests.get(move.guest) is some(guest)
     and if move.version is some(version) {
-      guest.trail.version <= version
+      guest.trail.oldest_safe_version() <= version
     } else {
       not guest.trail.has_stayed(move.from)
     }
