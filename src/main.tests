@@ -9,6 +9,7 @@ import server/scenarios {
 }
 import server/two_worlds
 import ./family { Family, field, log_in, moving, sign_up }
+import ./wish { Clash }
 
 fn with_server(scenario: fn()) { scenarios.run(main, scenario) }
 
@@ -1116,5 +1117,29 @@ test "a swap that races a partner's acceptance never costs anyone their seat" wi
 
     ending = (reply.status(), family.sitters())
     expect ending == (200, "A Cy; B Ann Di") or ending == (202, "A Ann Bo; B Cy Di")
+  })
+}
+
+test "within a family, only wishes about the same two guests clash" with scenarios {
+  with_server(() => {
+    family = Family()
+    (host, wishes, ann) = (family.host, family.at("wishes"), family.add_guest("Ann"))
+    (bo, cy, di) = (family.add_guest("Bo"), family.add_guest("Cy"), family.add_guest("Di"))
+    for guest in [bo, cy, di] { family.link(guest, ann) }
+    with_bo = family.wish(host, ann, "together", bo).text_at("id")
+    _ = family.wish(host, cy, "apart", di)
+    expect host.get(wishes).json_at("clashes") == "[]"
+
+    from_bo = family.wish(host, bo, "apart", ann).text_at("id")
+    within = Clash { together: [with_bo], apart: [from_bo] }
+    expect host.get(wishes).json_at("clashes") == json.encode([within])
+
+    ed = family.add_guest("Ed")
+    between = Clash {
+      together: [family.wish(host, ed, "together", ann).text_at("id")],
+      apart: [family.wish(host, ed, "apart", di).text_at("id")],
+    }
+
+    expect host.get(wishes).json_at("clashes") == json.encode([within, between])
   })
 }
