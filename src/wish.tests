@@ -15,6 +15,49 @@ test "wishes clash in either order, and through links" {
     == [Clash { together: ["ann together cy"], apart: ["cy apart bo"] }]
 }
 
+// Whether the wishes are about the same two guests, or each ties the same two groups.
+fn are_about_the_same(chart: Chart, one: Wish, other: Wish) -> Bool {
+  guests = [one, other].map(made => Set.of([made.first, made.second]))
+  groups = guests.map(pair => Set.of(pair.keys().map(id => chart.guests[id].group)))
+  guests[0] == guests[1] or (groups[0] == groups[1] and groups[0].size == 2)
+}
+
+type Pick = Int where 0 <= it < 7
+
+test "whatever the links, two wishes share a clash just if they contradict each other" (
+  steps: List<Step>,
+  drawn: List<(Pick, Kind, Pick)>,
+) {
+  var chart = sketch("A4 mom+dad+kid<+cy; B2 ann+bo; C1; - new")
+  for step in steps {
+    var edited = copy chart
+    take_step(edit edited, step) catch _ { continue }
+    chart = edited
+  }
+
+  var wishes = List<(Text, Wish)>()
+  ids = chart.guests.keys()
+  for index, (one, kind, other) in drawn {
+    (first, second) = (ids.get(one) else continue, ids.get(other) else continue)
+    if first != second {
+      wishes.push(("{index}", Wish { author: "aunt", kind, first, second }))
+    }
+  }
+
+  found = clashes(chart, wishes)
+  for (id, one) in wishes {
+    opposed = wishes
+      .filter(((_, other)) => other.kind != one.kind and are_about_the_same(chart, one, other))
+      .map(((other, _)) => copy other)
+    listed = match one.kind {
+      :together => found.filter(clash => clash.together.has(id)).map(clash => copy clash.apart)
+      :apart => found.filter(clash => clash.apart.has(id)).map(clash => copy clash.together)
+    }
+
+    expect listed == if opposed.is_empty() { [] } else { [opposed] }
+  }
+}
+
 test "a table counts its guests' wishes once each, whatever the edits" (steps: List<Step>) {
   var chart = sketch("A3 mom+dad+kid< ann; B2 bo; C1; - cy")
   for step in steps {
