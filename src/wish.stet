@@ -65,19 +65,28 @@ fn WishCounts.add(edit self, standing: Standing) {
   }
 }
 
-// The ids of wishes that want the same two groups both together and apart.
+// What a wish would keep together or apart: two groups, or else two guests of one group.
+type Pair = groups(Int, Int) | guests(GuestId, GuestId)
+
+// It's the same whichever guest the wish names first.
+fn Wish.pair(self, chart: Chart) -> Pair {
+  (first, second) = (chart.guests[@first].group, chart.guests[@second].group)
+  if first != second { return :groups(min(first, second), max(first, second)) }
+  if Str(@first) < Str(@second) { :guests(@first, @second) } else { :guests(@second, @first) }
+}
+
+// The ids of wishes that want the same pair both together and apart.
 pub data Clash is Json { together: List<Text> = [], apart: List<Text> = [] }
 
 pub fn clashes(chart: Chart, wishes: [(Text, Wish)]) -> List<Clash> {
-  var by_groups = Map<(Int, Int), Clash>()
+  var by_pair = Map<Pair, Clash>()
   for (id, wish) in wishes {
-    (first, second) = (chart.guests[wish.first].group, chart.guests[wish.second].group)
-    edit clash = by_groups.get_or_insert((min(first, second), max(first, second)), Clash {})
+    edit clash = by_pair.get_or_insert(wish.pair(chart), Clash {})
     match wish.kind {
       :together => clash.together.push(id)
       :apart => clash.apart.push(id)
     }
   }
 
-  by_groups.values().filter(clash => not clash.together.is_empty() and not clash.apart.is_empty())
+  by_pair.values().filter(clash => not clash.together.is_empty() and not clash.apart.is_empty())
 }
