@@ -1143,3 +1143,45 @@ test "within a family, only wishes about the same two guests clash" with scenari
     expect host.get(wishes).json_at("clashes") == json.encode([within, between])
   })
 }
+
+test "meals that look the same are counted on one line, and shown as they were typed"
+    with scenarios {
+  with_server(() => {
+    family = Family()
+    meals = [
+      "דג",
+      "דג\u{200f}",
+      "gluten free",
+      "gluten\u{a0}free",
+      "Gluten  free",
+      "kid's",
+      "kid\u{2019}s",
+    ]
+    for index, meal in meals {
+      guest =
+        json.object().put("name", "Hungry").put("reply", "attending").put("meal", meal).finish()
+      expect family.aunt.post(family.at("guests"), guest).status() == 201
+      expect family.chart().text_at("unseated.{index}.meal") == meal
+    }
+
+    expect family.caterer.get(family.at("meals")).json_at("total")
+      == `{"דג":2,"gluten free":3,"kid's":2}`
+  })
+}
+
+test "a meal that shows nothing is refused, as a blank one is" with scenarios {
+  meal = each("\u{200b}", " \u{200f}")
+  with_server(() => {
+    family = Family()
+    (guests, ann) = (family.at("guests"), family.add_guest("Ann"))
+    for (method, path) in [("POST", copy guests), ("PATCH", "{guests}/{ann}")] {
+      replies = [meal, " "].map(sent => {
+        family.aunt.call(method, path, json.object().put("name", "Bo").put("meal", sent).finish())
+      })
+
+      expect replies[0].status() == 400 and replies[0].body == replies[1].body
+    }
+
+    expect family.caterer.get(family.at("meals")).json_at("total") == `{"standard":1}`
+  })
+}
