@@ -50,7 +50,8 @@
 - When a plan supposes that every awaited guest accepts, it counts a child whose adult is awaited, but not one whose adult has declined.
 - A request that's marked as both a plan and a repair is a plan. Once part of a plan is taken, the whole of it is `out_of_date`, but its other moves can still be posted.
 - Wishes never block a move. They're deleted with either of their guests.
-- Meals are free text, `standard` by default, and are counted in lower case, without surrounding spaces, and however their accents were typed. The caterer sees that text. Unseated guests' meals are listed apart, and are in the total.
+- Meals are free text, `standard` by default, and are counted in lower case, without surrounding spaces, and however their accents were typed. Direction marks and zero-width spaces are ignored, any run of spaces is one plain space, and `’` is `'`. Zero-width joiners and non-joiners are kept, since they change how a word looks. The caterer sees that text, and the chart shows what was typed. Unseated guests' meals are listed apart, and are in the total.
+- A meal of nothing but such marks and spaces gets 400. One that's already stored counts as `standard`, and doesn't stop other edits of its guest.
 - An invitation works once, for 14 days, and only while whoever made it is a host.
 - A helper who leaves takes their wishes and disputes along. The last host can't leave or step down, and if they close their account, the party is deleted.
 - A member can have started 20 parties. A party can have 1,000 guests, 200 tables, 2,000 wishes, 1,000 disputes, 100 helpers and 100 unused invitations. A request has up to 50 moves, or 1,000 if it's a plan, a name 200 bytes and a note 1,000.

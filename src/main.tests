@@ -1169,6 +1169,16 @@ test "meals that look the same are counted on one line, and shown as they were t
   })
 }
 
+test "an edit keeps a guest's meal unless it gives another, which can't be null" with scenarios {
+  with_server(() => {
+    family = Family()
+    ann = family.at("guests/{family.add_guest("Ann")}")
+    expect family.aunt.patch(ann, field("meal", "Fish")).text_at("reply") == "attending"
+    expect family.aunt.patch(ann, `{"meal":null}`).status() == 400
+    expect family.aunt.patch(ann, field("reply", "declined")).text_at("meal") == "Fish"
+  })
+}
+
 test "a meal that shows nothing is refused, as a blank one is" with scenarios {
   meal = each("\u{200b}", " \u{200f}")
   with_server(() => {

@@ -2,6 +2,10 @@
 import json { Json }
 import unicode
 import ./chart as charts { Chart, Guest, TableId }
+import ./names { Name }
+
+// A meal as it may be sent. A chart can also hold one that shows nothing, from an earlier release.
+pub type Meal = Name where not as_seen(it).is_empty(), "must be 1 to 200 bytes, and not blank"
 
 pub data TableMeals is Json { id: TableId, name: Text, meals: Map<Text, Int> }
 
@@ -79,7 +83,32 @@ proof fn sitters_add_up(guests: [Guest], tables: [TableMeals]) {
 
 // Several people type the meals in, so "Fish" and "fish " are counted as one. This is shown to the
 // caterer, so it isn't `unicode.name_key`, which changes how some words are spelled.
-fn meal_of(guest: Guest) -> Text { unicode.nfc(unicode.lower(unicode.trim(guest.card.meal))) }
+fn meal_of(guest: Guest) -> Text {
+  seen = as_seen(guest.card.meal)
+  if seen.is_empty() { "standard" } else { unicode.nfc(unicode.lower(seen)) }
+}
+
+// The meal's words, with one plain space between them, and only plain apostrophes.
+fn as_seen(meal: Str) -> Text {
+  var shown = ""
+  for char in meal.chars {
+    if not is_unseen(char) {
+      shown.push_char(if char == '\u{2019}' { '\'' } else { char })
+    }
+  }
+
+  unicode.words(shown).join(" ")
+}
+
+// Joiners aren't among these, since they change how letters and emoji look.
+fn is_unseen(char: Char) -> Bool {
+  match char {
+    '\u{61c}' | '\u{200e}' | '\u{200f}' => true                // direction marks
+    '\u{202a}'..='\u{202e}' | '\u{2066}'..='\u{2069}' => true  // those that go around some text
+    '\u{200b}' | '\u{2060}' | '\u{feff}' => true               // zero-width spaces
+    else => false
+  }
+}
 
 fn tally(eaters: [Guest]) -> Map<Text, Int> {
   claim counts_meals_of(result, eaters)

@@ -7,7 +7,7 @@ import server/verbs { Verbs }
 import ./access { Action }
 import ./chart { Card, Chart, Company, GuestId, Rsvp, Seats, Table, TableId }
 import ./chart_view { ChartView, GuestView }
-import ./meals { MealCounts }
+import ./meals { Meal, MealCounts }
 import ./names { Name }
 import ./state { database, State }
 
@@ -155,7 +155,7 @@ fn remove_table(caller: Caller, request: Request, party: Str, id: Str) -> Respon
 data NewGuest is Json {
   name: Name,
   reply: Rsvp = :awaited,
-  meal: Name = "standard",
+  meal: Meal = "standard",
   linked_to: GuestId?,
   adult: GuestId?,
 }
@@ -175,16 +175,23 @@ fn add_guest(caller: Caller, request: Request, party: Str, new: NewGuest) -> Res
   })
 }
 
+// The meal is none unless it's sent, so that a stored one that's no longer allowed stops no edit.
+data CardForm { name: Name, reply: Rsvp, meal: Meal? = none }
+CardForm is Json { null_is_none = false }
+
 fn change_card(
   caller: Caller,
   request: Request,
   party: Str,
   id: Str,
-  patch: http.Patch<Card>,
+  patch: http.Patch<CardForm>,
 ) -> Response {
   edit_as_relative(caller, request, party, (chart, _) => {
     guest = GuestId(id)
-    chart.set_card(guest, patch.applied_to(chart.find_guest(guest).card))
+    current = chart.find_guest(guest).card
+    CardForm { name, reply, meal } =
+      patch.applied_to(CardForm { name: current.name, reply: current.reply })
+    chart.set_card(guest, Card { name, reply, meal: meal else current.meal })
     http.json_of(200, GuestView(chart, guest))
   })
 }
