@@ -46,23 +46,27 @@ pub spec fn seats_groups_together(before: Chart, after: Chart) -> Bool {
   }
 }
 
-// If a child's adult is replaced, the rest of the child's old group keep their table and their
-// seats, and nobody new is linked to them.
+// Whenever a child's adult is replaced, the child's old group is spared.
 pub spec fn spares_old_groups(before: Chart, after: Chart) -> Bool {
   every id, child in before.guests {
     if child.adult is not none
         and after.guests.get(id)?.adult is not none
         and after.guests.get(id)?.adult != child.adult {
-      every other, was in before.guests {
-        if other != id and was.group == child.group {
-          after.guests.get(other) is some(now)
-            and now.table == was.table
-            and (now.is_seated or not was.is_seated)
-            and every each, member in after.guests {
-              if member.group == now.group { before.guests.get(each)?.group == was.group }
-            }
+      spares_group_of(before, after, id)
+    }
+  }
+}
+
+// The rest of the child's group keep their table and their seats, and nobody new is linked to them.
+pub spec fn spares_group_of(before: Chart, after: Chart, child: GuestId) -> Bool {
+  every id, was in before.guests {
+    if id != child and was.group == before.guests.get(child)?.group {
+      after.guests.get(id) is some(now)
+        and now.table == was.table
+        and (now.is_seated or not was.is_seated)
+        and every other, member in after.guests {
+          if member.group == now.group { before.guests.get(other)?.group == was.group }
         }
-      }
     }
   }
 }

@@ -2,6 +2,8 @@
 //
 // A guest is first placed at a table, along with their group, and then given a seat there if there
 // is room. So a table can overflow, but those who don't fit stay unseated, and nobody is bumped.
+part chart_steps
+
 import error
 import json { Json }
 import server/store
@@ -239,12 +241,33 @@ pub fn Chart.set_card(edit self, id: GuestId, take card: Card) {
   }
 
   @guests[id].card = card
+
+  // Nobody else's chance of a seat can have changed, except along with this guest's.
+  prove every other, was in old @guests {
+    @guests.get(other) is some(now)
+      and now.group == was.group
+      and now.trail == was.trail
+      and if @can_sit(now) != (old self).can_sit(was) {
+        now.group == @guests[id].group and @can_sit(@guests[id]) != could_sit
+      }
+  }
+
   if @can_sit(@guests[id]) != could_sit { @record_group_change(@guests[id].group) }
+  prove changes.records_group_changes(old self, self)
   @seat_waiting()
 }
 
 // For when a group is split, loses a guest, or changes in who can sit.
 fn Chart.record_group_change(edit self, group: Int) {
+  claim identical(@tables, old @tables) and @next_group == old @next_group
+  claim every id: GuestId { @guests.has(id) == (old @guests).has(id) }
+  claim every id, was in old @guests {
+    @guests.get(id) is some(now)
+      and now == Guest { ..was, trail: now.trail }
+      and now.trail.is_same_stay_as(was.trail)
+      and if was.group == group { now.trail.version > was.trail.version } else { now == was }
+  }
+
   for _, edit guest in @guests {
     if guest.group == group { guest.trail = guest.trail.after_group_change() }
   }
@@ -284,7 +307,8 @@ pub fn Chart.link(edit self, id: GuestId, other: GuestId) {
 // gives out no seats, since the edit may yet change who needs one.
 fn Chart.bring_together(edit self, id: GuestId, other: GuestId) {
   claim if succeeds { @guests.get(id)?.group == @guests.get(other)?.group }
-  claim every guest: GuestId { @guests.get(guest)?.adult == (old @guests).get(guest)?.adult }
+  claim only_regroups(old self, self)
+  claim if succeeds { joins(old self, self, id, other) }
 
   (joining, joined) = (@find_guest(id).group, @find_guest(other).group)
   at = @guests[other].table else @guests[id].table
@@ -299,6 +323,12 @@ fn Chart.bring_together(edit self, id: GuestId, other: GuestId) {
   prove every each: GuestId { @guests.has(each) == (old @guests).has(each) }
   prove changes.records_moves(old self, placed)
   if joining != joined { @join_groups(joining, joined, at) }
+  prove every each, was in old @guests {
+    placed.guests.get(each) is some(now)
+      and now.trail.version >= was.trail.version
+      and (now.table == was.table or now.trail.has_stayed(was.table))
+  }
+
   prove changes.records_links(placed, self)
   prove changes.records_moves(placed, self)
   prove changes.records_links(old self, self)
@@ -350,17 +380,26 @@ pub fn Chart.unlink(edit self, id: GuestId) {
 // Gives a guest and their children a group of their own. Nobody changes tables or seats.
 fn Chart.split_off(edit self, id: GuestId) {
   proved require @guests.get(id) is some(found) and found.adult is none
+  claim splits(old self, self, id, old @next_group)
 
   shared = @guests[id].group
   if @guests.any((other, guest) => guest.group == shared and other != id and guest.adult != id) {
     @record_group_change(shared)
   }
 
+  spec recorded = self
   group = @next_group
   @next_group += 1
   for other, edit guest in @guests {
     if other == id or guest.adult == id { guest.group = group }
   }
+
+  prove every other, was in recorded.guests {
+    @guests.get(other)
+      == Guest { ..was, group: if other == id or was.adult == id { group } else { was.group } }
+  }
+
+  proof split_is_recorded(old self, self, id, group)
 }
 
 // Gives a child a required adult, and links the two. A child who had one in another group leaves
@@ -373,27 +412,88 @@ pub fn Chart.set_adult(edit self, child: GuestId, adult: GuestId) {
   _ = @find_adult(adult)
   @check_childless(child)
   changes_tables = @find_guest(child).table != @guests[adult].table
-  could_sit = @can_sit(@guests[child])
   if @guests[child].adult is not none and @guests[child].group != @guests[adult].group {
-    @guests[child].adult = none
+    @put_adult(child, none)
+    spec freed = self
     @split_off(child)
+    proof records_add_up(old self, freed, self)
+  }
+
+  spec parted = self
+  prove keeps_stays(old self, parted) and records_all(old self, parted)
+  prove changes.keeps_pinned_in_place(old self, parted) and changes.keeps_replies(old self, parted)
+  prove every _, guest in @guests { guest.adult != child }
+  prove every id, now in @guests {
+    now.adult is none or (old @guests).get(id)?.adult == now.adult
   }
 
   @bring_together(child, adult)
-  if not @guests[adult].is_seated { @guests[child].is_seated = false }
-  @guests[child].adult = adult
-  if @can_sit(@guests[child]) != could_sit { @record_group_change(@guests[child].group) }
+  spec joined = self
+  proof records_add_up(old self, parted, joined)
+  prove changes.keeps_pinned_in_place(old self, joined)
+  prove every id, guest in @guests { parted.guests.get(id)?.adult == guest.adult }
+  @put_adult(child, adult)
+  spec adopted = self
+  proof records_add_up(old self, joined, adopted)
+  prove changes.keeps_pinned_in_place(old self, adopted)
+  prove changes.seats_groups_together(old self, adopted)
+  prove every id, was in old @guests {
+    adopted.guests.get(id) is some(now) and (id == child or now.adult == was.adult)
+  }
+
+  prove if (old @guests)[child].adult is not none {
+    changes.spares_group_of(old self, adopted, child)
+  } by {
+    joining_spares_group(old self, parted, joined, child, adult)
+    sparing_lasts(old self, joined, adopted, child)
+  }
+
+  prove changes.spares_old_groups(old self, adopted)
 
   // The guests who moved sit first, or someone who's waiting could take the child's own seat.
   if changes_tables { @seat_group_of(child) }
+  spec moved = self
+  proof seatings_add_up(old self, adopted, moved)
   @seat_waiting()
+  proof seatings_add_up(old self, moved, self)
+  prove only_seats(adopted, self)
+  proof seating_keeps_rules(old self, adopted, self)
 }
 
 pub fn Chart.clear_adult(edit self, child: GuestId) {
-  could_sit = @can_sit(@find_guest(child))
-  @guests[child].adult = none
-  if @can_sit(@guests[child]) != could_sit { @record_group_change(@guests[child].group) }
+  _ = @find_guest(child)
+  @put_adult(child, none)
   @seat_waiting()
+}
+
+// Gives a child an adult from their own group, or none. The child stands if that adult has no seat.
+fn Chart.put_adult(edit self, child: GuestId, adult: GuestId?) {
+  proved require @guests.has(child)
+  proved require if adult is some(id) {
+    id != child
+      and @guests.get(id) is some(found)
+      and found.adult is none
+      and found.group == @guests[child].group
+      and every _, guest in @guests { guest.adult != child }
+  }
+
+  claim identical(@tables, old @tables)
+  claim every id: GuestId { @guests.has(id) == (old @guests).has(id) }
+  claim every id, was in old @guests {
+    @guests.get(id) is some(now)
+      and now == Guest { ..was, adult: now.adult, is_seated: now.is_seated, trail: now.trail }
+      and now.trail.is_same_stay_as(was.trail)
+      and if id == child {
+        now.adult == adult and (was.is_seated or not now.is_seated)
+      } else {
+        now.adult == was.adult and now.is_seated == was.is_seated
+      }
+  }
+
+  could_sit = @can_sit(@guests[child])
+  if adult is some(id) and not @guests[id].is_seated { @guests[child].is_seated = false }
+  @guests[child].adult = adult
+  if @can_sit(@guests[child]) != could_sit { @record_group_change(@guests[child].group) }
 }
 
 // Takes a guest's group from one table to another. None is no table. `from` and `version` are the
@@ -404,8 +504,8 @@ pub Move is Json { writes_null = true }
 // Moves change no table, reply or link, and leave pinned guests and other groups where they were.
 pub spec fn moves_only_movers(before: Chart, after: Chart, moves: [Move]) -> Bool {
   identical(after.tables, before.tables)
-    and changes.seats_groups_together(before, after)
     and changes.records_moves(before, after)
+    and keeps_group_rules(before, after)
     and every id: GuestId { after.guests.has(id) == before.guests.has(id) }
     and every id, was in before.guests {
       after.guests.get(id) is some(now)
@@ -415,6 +515,14 @@ pub spec fn moves_only_movers(before: Chart, after: Chart, moves: [Move]) -> Boo
               now.table == was.table and (now.is_seated or not was.is_seated)
             }
     }
+}
+
+pub spec fn keeps_group_rules(before: Chart, after: Chart) -> Bool {
+  opaque
+  changes.seats_groups_together(before, after)
+    and changes.spares_old_groups(before, after)
+    and changes.records_links(before, after)
+    and changes.records_group_changes(before, after)
 }
 
 // The moves name real guests and tables, move no pinned guest, and agree on where each group goes.
@@ -449,13 +557,31 @@ pub fn Chart.make_moves(edit self, moves: [Move]) {
       }
     }
 
+    proof same_groups(old self, self)
     if move.to is some(to) { _ = @find_table(to) }
     @place_group(@find_guest(move.guest).group, move.to)
   }
 
   // The guests who moved sit first, or someone who's waiting could take a seat in mid-swap.
-  for move in changing_tables { @seat_group_of(move.guest) }
+  spec placed = self
+  prove every id, now in @guests {
+    (old @guests).get(id) is some(was)
+      and if now.is_seated { was.is_seated and was.table == now.table }
+  }
+
+  prove moves_only_movers(old self, placed, moves)
+  for move in changing_tables {
+    invariant only_seats(placed, self) and changes.seats_groups_together(old self, self)
+
+    spec earlier = self
+    @seat_group_of(move.guest)
+    proof seatings_add_up(old self, earlier, self)
+  }
+
+  spec moved = self
   @seat_waiting()
+  proof seatings_add_up(old self, moved, self)
+  proof same_groups(old self, self)
 }
 
 fn pinned() -> error.Error {

@@ -174,7 +174,7 @@ fn moves_any_sitter(before: Chart, after: Chart) -> Bool {
 fn is_stale(move: Move, guest: Guest) -> Bool {
   if guest.table != move.from { return true }
   version = move.version else return guest.trail.has_stayed(move.from)
-  version < guest.trail.oldest_safe_version() or version > guest.trail.version
+  version > guest.trail.version or version < guest.trail.version - guest.trail.group_changes
 }
 
 fn missed_group_change(move: Move, guest: Guest) -> Bool {

@@ -281,13 +281,17 @@ pub State is saved_state.Stored {
         }
       }
 
-      // Every move, link and change in a group is recorded, so that a merge can tell which moves
-      // are older.
+      // Every move and link is recorded, so that a merge can tell which moves are older.
       proved require every party: Text {
         if before.saved_chart(party) is some(was) and after.saved_chart(party) is some(now) {
-          changes.records_moves(was, now)
-            and changes.records_links(was, now)
-            and changes.records_group_changes(was, now)
+          changes.records_moves(was, now) and changes.records_links(was, now)
+        }
+      }
+
+      // So is every change in who is in a group, or in which of them can sit.
+      proved require every party: Text {
+        if before.saved_chart(party) is some(was) and after.saved_chart(party) is some(now) {
+          changes.records_group_changes(was, now)
         }
       }
 

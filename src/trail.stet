@@ -18,7 +18,7 @@ pub data Trail {
 }
 
 // A move that gives an older version than this could overwrite a move, or drag a guest along.
-pub fn Trail.oldest_safe_version(self) -> Int { @version - @group_changes }
+pub spec fn Trail.oldest_safe_version(self) -> Int { @version - @group_changes }
 
 pub fn Trail.after_group_change(take self) -> Trail {
   Trail { ..self, version: @version + 1, group_changes: @group_changes + 1 }
@@ -49,4 +49,12 @@ pub fn Trail.after_stay(take self, place: TableId?) -> Trail {
   }
 
   trail
+}
+
+// Nothing but changes within the guest's group has happened since the earlier trail.
+pub spec fn Trail.is_same_stay_as(self, earlier: Trail) -> Bool {
+  @version >= earlier.version
+    and @oldest_safe_version() == earlier.oldest_safe_version()
+    and @tables == earlier.tables
+    and @was_unplaced == earlier.was_unplaced
 }
