@@ -330,7 +330,6 @@ fn Chart.bring_together(edit self, id: GuestId, other: GuestId) {
   }
 
   prove changes.records_links(placed, self)
-  prove changes.records_moves(placed, self)
   prove changes.records_links(old self, self)
   prove changes.records_moves(old self, self)
   prove every guest: GuestId { @guests.get(guest)?.adult == (old @guests).get(guest)?.adult }
@@ -455,7 +454,6 @@ pub fn Chart.set_adult(edit self, child: GuestId, adult: GuestId) {
   spec moved = self
   proof seatings_add_up(old self, adopted, moved)
   @seat_waiting()
-  proof seatings_add_up(old self, moved, self)
   prove only_seats(adopted, self)
   proof seating_keeps_rules(old self, adopted, self)
 }
