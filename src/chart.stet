@@ -295,6 +295,7 @@ pub fn Chart.set_pinned(edit self, id: GuestId, is_pinned: Bool) {
   @guests[id].is_pinned = is_pinned
 }
 
+// Joins two guests' groups, and seats those of them who fit.
 pub fn Chart.link(edit self, id: GuestId, other: GuestId) {
   claim if succeeds { @guests.get(id)?.group == @guests.get(other)?.group }
   claim every guest: GuestId { @guests.get(guest)?.adult == (old @guests).get(guest)?.adult }
@@ -306,7 +307,6 @@ pub fn Chart.link(edit self, id: GuestId, other: GuestId) {
 // Joins two guests' groups, at the other's table, or at this guest's if the other has none. It
 // gives out no seats, since the edit may yet change who needs one.
 fn Chart.bring_together(edit self, id: GuestId, other: GuestId) {
-  claim if succeeds { @guests.get(id)?.group == @guests.get(other)?.group }
   claim only_regroups(old self, self)
   claim if succeeds { joins(old self, self, id, other) }
 
@@ -332,7 +332,6 @@ fn Chart.bring_together(edit self, id: GuestId, other: GuestId) {
   prove changes.records_links(placed, self)
   prove changes.records_links(old self, self)
   prove changes.records_moves(old self, self)
-  prove every guest: GuestId { @guests.get(guest)?.adult == (old @guests).get(guest)?.adult }
 }
 
 // Makes one group of two that are at the same table.
@@ -415,39 +414,17 @@ pub fn Chart.set_adult(edit self, child: GuestId, adult: GuestId) {
     @put_adult(child, none)
     spec freed = self
     @split_off(child)
-    proof records_add_up(old self, freed, self)
+    proof leaving_keeps_rules(old self, freed, self, child, adult)
   }
 
   spec parted = self
-  prove keeps_stays(old self, parted) and records_all(old self, parted)
-  prove changes.keeps_pinned_in_place(old self, parted) and changes.keeps_replies(old self, parted)
-  prove every _, guest in @guests { guest.adult != child }
-  prove every id, now in @guests {
-    now.adult is none or (old @guests).get(id)?.adult == now.adult
-  }
-
+  prove is_ready_for_adult(old self, parted, child, adult)
   @bring_together(child, adult)
   spec joined = self
-  proof records_add_up(old self, parted, joined)
-  prove changes.keeps_pinned_in_place(old self, joined)
-  prove every id, guest in @guests { parted.guests.get(id)?.adult == guest.adult }
+  prove every _, guest in @guests { guest.adult != child }
   @put_adult(child, adult)
   spec adopted = self
-  proof records_add_up(old self, joined, adopted)
-  prove changes.keeps_pinned_in_place(old self, adopted)
-  prove changes.seats_groups_together(old self, adopted)
-  prove every id, was in old @guests {
-    adopted.guests.get(id) is some(now) and (id == child or now.adult == was.adult)
-  }
-
-  prove if (old @guests)[child].adult is not none {
-    changes.spares_group_of(old self, adopted, child)
-  } by {
-    joining_spares_group(old self, parted, joined, child, adult)
-    sparing_lasts(old self, joined, adopted, child)
-  }
-
-  prove changes.spares_old_groups(old self, adopted)
+  proof adoption_keeps_rules(old self, parted, joined, adopted, child, adult)
 
   // The guests who moved sit first, or someone who's waiting could take the child's own seat.
   if changes_tables { @seat_group_of(child) }
@@ -475,18 +452,7 @@ fn Chart.put_adult(edit self, child: GuestId, adult: GuestId?) {
       and every _, guest in @guests { guest.adult != child }
   }
 
-  claim identical(@tables, old @tables)
-  claim every id: GuestId { @guests.has(id) == (old @guests).has(id) }
-  claim every id, was in old @guests {
-    @guests.get(id) is some(now)
-      and now == Guest { ..was, adult: now.adult, is_seated: now.is_seated, trail: now.trail }
-      and now.trail.is_same_stay_as(was.trail)
-      and if id == child {
-        now.adult == adult and (was.is_seated or not now.is_seated)
-      } else {
-        now.adult == was.adult and now.is_seated == was.is_seated
-      }
-  }
+  claim only_changes_adult(old self, self, child, adult)
 
   could_sit = @can_sit(@guests[child])
   if adult is some(id) and not @guests[id].is_seated { @guests[child].is_seated = false }
@@ -515,6 +481,8 @@ pub spec fn moves_only_movers(before: Chart, after: Chart, moves: [Move]) -> Boo
     }
 }
 
+// Most proofs about moves only pass these on to `State.rules`, and are quicker for not looking
+// inside.
 pub spec fn keeps_group_rules(before: Chart, after: Chart) -> Bool {
   opaque
   changes.seats_groups_together(before, after)

@@ -130,32 +130,89 @@ spec fn joins(before: Chart, after: Chart, id: GuestId, other: GuestId) -> Bool 
     }
 }
 
-proof fn joining_spares_group(
+// The child has that adult now, and may have stood up. Nobody else's seat or adult has changed.
+spec fn only_changes_adult(before: Chart, after: Chart, child: GuestId, adult: GuestId?) -> Bool {
+  has_same_guests(before, after) and every id, was in before.guests {
+    after.guests.get(id) is some(now)
+      and now == Guest { ..was, adult: now.adult, is_seated: now.is_seated, trail: now.trail }
+      and now.trail.is_same_stay_as(was.trail)
+      and if id == child {
+        now.adult == adult and (was.is_seated or not now.is_seated)
+      } else {
+        now.adult == was.adult and now.is_seated == was.is_seated
+      }
+  }
+}
+
+// A child who had an adult is in the new one's group, or else alone. Nobody has sat down.
+spec fn is_ready_for_adult(before: Chart, after: Chart, child: GuestId, adult: GuestId) -> Bool {
+  keeps_rules(before, after)
+    and keeps_stays(before, after)
+    and before.guests.has(child)
+    and before.guests.has(adult)
+    and every id, now in after.guests {
+      before.guests.get(id) is some(was)
+        and (now.is_seated == was.is_seated or (id == child and was.is_seated))
+        and (now.adult == was.adult or (id == child and now.adult is none))
+        and now.adult != child
+        and now.is_pinned == was.is_pinned
+    }
+    and if before.guests[child].adult is not none
+        and before.guests[child].group != before.guests[adult].group {
+          every id, guest in after.guests {
+            id == child or guest.group != after.guests[child].group
+          }
+        } else {
+          identical(before, after)
+        }
+}
+
+proof fn leaving_keeps_rules(
   first: Chart,
-  parted: Chart,
+  freed: Chart,
   last: Chart,
   child: GuestId,
   adult: GuestId,
 ) {
-  require has_same_guests(first, parted) and changes.spares_group_of(first, parted, child)
-  require only_regroups(parted, last) and joins(parted, last, child, adult)
-  require parted.guests[child].group == parted.guests[adult].group
-    or (first.guests[child].group != first.guests[adult].group
-      and every id, guest in parted.guests {
-        id == child or guest.group != parted.guests[child].group
-      })
+  require first.guests.get(child)?.adult is not none and first.guests.has(adult)
+  require first.guests[child].group != first.guests[adult].group
+  require every _, guest in first.guests { guest.adult != child }
+  require only_changes_adult(first, freed, child, none) and records_all(first, freed)
+  require splits(freed, last, child, freed.next_group)
 
-  claim changes.spares_group_of(first, last, child)
+  claim is_ready_for_adult(first, last, child, adult)
+
+  split_is_recorded(freed, last, child, freed.next_group)
+  records_add_up(first, freed, last)
+  prove keeps_stays(first, last)
+  prove keeps_rules(first, last)
 }
 
-proof fn sparing_lasts(first: Chart, middle: Chart, last: Chart, child: GuestId) {
-  require changes.spares_group_of(first, middle, child) and has_same_guests(middle, last)
-  require every id, was in middle.guests {
-    last.guests.get(id) is some(now)
-      and now.group == was.group
-      and now.table == was.table
-      and (id == child or now.is_seated == was.is_seated)
+proof fn adoption_keeps_rules(
+  first: Chart,
+  parted: Chart,
+  joined: Chart,
+  last: Chart,
+  child: GuestId,
+  adult: GuestId,
+) {
+  require is_ready_for_adult(first, parted, child, adult)
+  require only_regroups(parted, joined)
+    and joins(parted, joined, child, adult)
+    and keeps_rules(parted, joined)
+  require only_changes_adult(joined, last, child, adult) and records_all(joined, last)
+
+  claim keeps_rules(first, last) and changes.seats_groups_together(first, last)
+
+  records_add_up(first, parted, joined)
+  records_add_up(first, joined, last)
+  prove changes.keeps_pinned_in_place(first, last) and changes.keeps_replies(first, last)
+  prove changes.seats_groups_together(first, last)
+  if first.guests[child].adult is not none {
+    prove changes.spares_group_of(first, parted, child)
+    prove changes.spares_group_of(first, joined, child)
+    prove changes.spares_group_of(first, last, child)
   }
 
-  claim changes.spares_group_of(first, last, child)
+  prove changes.spares_old_groups(first, last)
 }

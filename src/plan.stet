@@ -181,6 +181,13 @@ fn try_out(chart: Chart, moves: [Move]) -> Chart {
 }
 
 fn describe(chart: Chart, wishes: [(Text, Wish)], moves: [Move], search_cut_short: Bool) -> Plan {
+  claim result.unmarked() == moves
+  claim if moves.is_empty() {
+    lists_gains(result.tables, chart, chart)
+  } else {
+    merge.after_moves(chart, moves) returns made and lists_gains(result.tables, chart, made)
+  }
+
   after = try_out(chart, moves)
   left = after.guests.filter((_, guest) => guest.is_attending() and not guest.is_seated)
   broken = wishes.filter(
