@@ -11,6 +11,7 @@ data Made is Json { id: Text }
 data NewGuest is Json {
   name: Text,
   reply: Text = "attending",
+  meal: Text = "standard",
   linked_to: Text? = none,
   adult: Text? = none,
 }
@@ -112,6 +113,32 @@ fn crowd_one_table(party: Party) {
   _ = party.api.request("/parties/{party.id}/tables/{long}", shrink)
   party.check_size("chart", "unseated", 1_000)
   lap(edit since, "unseating a family of 1,000")
+}
+
+// A change in a group is recorded for each of its guests, and every meal is read to be counted.
+fn change_large_family(party: Party) {
+  long = party.add("tables", `{"name":"Long","seats":1000}`)
+  tiny = party.add("tables", `{"name":"Tiny","seats":1}`)
+  (name, meal) = ("n".repeat(200), "\u{200f}\u{c9}\u{2019}\u{a0}".repeat(20))
+  adults = List.filled_by(2, _ => party.add("guests", json.encode(NewGuest { name, meal })))
+  child = json.encode(NewGuest { name, meal, adult: adults[0] })
+  children = List.filled_by(998, _ => party.add("guests", child))
+  party.submit([Move { guest: adults[0], from: none, to: long }], "applied")
+
+  var since = Clock.monotonic()
+  other = json.object().put("guest", adults[1]).finish()
+  replace = web.Request { method: "PUT", body: :bytes("application/json", other) }
+  _ = party.api.request("/parties/{party.id}/guests/{children[0]}/adult", replace)
+  party.check_size("chart", "unseated", 0)
+  lap(edit since, "a new adult for one of 998 children")
+
+  party.submit([Move { guest: adults[0], from: long, to: tiny, version: 999 }], "disputed")
+  party.submit([Move { guest: adults[0], from: long, to: tiny, version: 1_000 }], "applied")
+  lap(edit since, "moving the rest, from an old chart and a new one")
+
+  line = "\u{e9}' ".repeat(20)
+  if party.read("meals").at("total").at(line.trim()).int() != 1_000 { panic("a meal is missing") }
+  lap(edit since, "counting 1,000 of the longest meals")
 }
 
 // Repairs are slowest when everyone waits for one table, each with friends who can't come along,
@@ -257,6 +284,9 @@ fn main() {
 
   party.id = party.api.post_json<Made>("/parties", `{"name":"One family"}`).id
   crowd_one_table(party)
+
+  party.id = party.api.post_json<Made>("/parties", `{"name":"Two families"}`).id
+  change_large_family(party)
 
   party.id = party.api.post_json<Made>("/parties", `{"name":"Singles"}`).id
   plan_for_singles(party)
