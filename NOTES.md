@@ -1,7 +1,7 @@
 # Notes
 
 ## Open questions
-- Should a relative's chart count other people's wishes? The ticket that added the counts wants whoever arranges the tables to see them at a glance, but doesn't say whose wishes count, or name rule 9. So that rule stands: a host's chart counts every wish, and a relative's only their own. A relative may therefore see 0 broken at a table where a host sees some. Counting them all would let a relative find out who is wished together or apart, by moving a guest and watching the counts, and would need a new exception in rule 9.
+None.
 
 ## Rules that must always hold
 1. Every attending guest has exactly one seat, or is on the unseated list.
@@ -35,7 +35,7 @@
 - A pin needs a table, holds the guest's whole group there, and lasts until a host removes it. A table with a pinned guest can't be deleted.
 - A pin doesn't promise a seat. When a table shrinks below its sitters, each group's sitters keep their seats if they all still fit, starting with the groups that have a pin, even a declined guest's. Those who were waiting come after them. A deleted table's guests become unseated.
 - Linking a guest, or giving a child their first adult, joins their two groups at the other guest's table, or at the first one's if the other has none. Unlinking an adult takes their children along.
-- A child whose adult is replaced by one from another group is the only one to leave the old group, and joins the new adult's in the same way. Only the child's own pin can stop that. After `DELETE /guests/:id/adult`, their next adult counts as their first.
+- After `DELETE /guests/:id/adult`, a child's next adult counts as their first.
 - A child has one required adult, who can't be a child too, and can't be deleted while they have that job.
 - Replies, meals and names aren't disputed: the latest edit of each field wins.
 - `version` is optional, so that older clients still work. To keep rule 6, even an up-to-date move without one is disputed if its guest has been at `from` before, was linked there, or is at a table after leaving ten different ones. It isn't disputed for a new guest in the group, a link between guests who have never had a table, or a guest whose table was deleted. Moves and links from before versions were added aren't remembered.
