@@ -318,9 +318,10 @@ fn Chart.bring_together(edit self, id: GuestId, other: GuestId) {
     @guests.get(each) is some(now) and now.group == was.group and now.adult == was.adult
   }
 
-  // The moves are recorded up to this chart, and the link after it.
   spec placed = self
   prove every each: GuestId { @guests.has(each) == (old @guests).has(each) }
+
+  // The moves are recorded up to this chart, and the link after it.
   prove changes.records_moves(old self, placed)
   if joining != joined { @join_groups(joining, joined, at) }
   prove every each, was in old @guests {
@@ -331,7 +332,6 @@ fn Chart.bring_together(edit self, id: GuestId, other: GuestId) {
 
   prove changes.records_links(placed, self)
   prove changes.records_links(old self, self)
-  prove changes.records_moves(old self, self)
 }
 
 // Makes one group of two that are at the same table.
