@@ -1,5 +1,6 @@
 // The people and the party that the scenes share.
-import json
+import format { Flat }
+import json { Json }
 import server/scenarios { Reply, TestClient, anonymous, as_user }
 import ./chart { GuestId, Move, TableId }
 
@@ -65,9 +66,17 @@ pub fn Family.add_guest(self, name: Str) -> Text {
 }
 
 // Adds a child who is attending.
-pub fn Family.add_child(self, name: Str, adult: Str) -> Text {
+pub fn Family.post_child(self, name: Str, adult: Str) -> Reply {
   child = json.object().put("name", name).put("reply", "attending").put("adult", adult).finish()
-  @aunt.post(@at("guests"), child).text_at("id")
+  @aunt.post(@at("guests"), child)
+}
+
+pub fn Family.add_child(self, name: Str, adult: Str) -> Text {
+  @post_child(name, adult).text_at("id")
+}
+
+pub fn Family.pin(self, guest: Str) {
+  expect @host.put(@at("guests/{guest}/pin"), "").status() == 200
 }
 
 pub fn Family.link(self, guest: Str, other: Str) {
@@ -78,21 +87,36 @@ pub fn Family.set_adult(self, child: Str, adult: Str) -> Reply {
   @host.put(@at("guests/{child}/adult"), field("guest", adult))
 }
 
+pub fn Family.settle(self, dispute: Str, verdict: Str) -> Reply {
+  @host.post(@at("disputes/{dispute}/verdict"), field("verdict", verdict))
+}
+
 pub fn Family.reply(self, guest: Str, reply: Str) {
   expect @uncle.patch(@at("guests/{guest}"), field("reply", reply)).status() == 200
 }
 
 pub fn Family.chart(self) -> Reply { @aunt.get(@at("chart")) }
 
-// The body for some moves, each of which is a guest, where they were seen and where they go.
-pub fn moving(moves: [(Str, Str?, Str?)], versions: [Int?] = []) -> Text {
-  var sent = moves.map(((guest, from, to)) => Move {
-    guest: GuestId(guest),
-    from: from.map(id => TableId(id)),
-    to: to.map(id => TableId(id)),
+// Says whether a move is part of a repair or a plan. A field that's none isn't sent.
+pub data Mark is Json { repair: Bool? = none, plan: Bool? = none }
+
+data MarkedMove is Json { move: Flat<Move>, mark: Flat<Mark> }
+
+// The body for some moves, each of which is a guest, where they were seen and where they go. The
+// versions and the marks are in the same order, and may stop short.
+pub fn moving(moves: [(Str, Str?, Str?)], versions: [Int?] = [], marks: [Mark] = []) -> Text {
+  sent = List.filled_by(moves.size, index => {
+    (guest, from, to) = moves[index]
+    move = Move {
+      guest: GuestId(guest),
+      from: from.map(id => TableId(id)),
+      to: to.map(id => TableId(id)),
+      version: versions.get(index) else none,
+    }
+
+    MarkedMove { move: Flat(move), mark: Flat(marks.get(index) else Mark {}) }
   })
 
-  for index, version in versions { sent[index].version = version }
   json.object().put("moves", sent).finish()
 }
 

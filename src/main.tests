@@ -8,7 +8,7 @@ import server/scenarios {
   stored_rows, wait,
 }
 import server/two_worlds
-import ./family { Family, field, log_in, moving, sign_up }
+import ./family { Family, Mark, field, log_in, moving, sign_up }
 import ./wish { Clash }
 
 fn with_server(scenario: fn()) { scenarios.run(main, scenario) }
@@ -42,9 +42,10 @@ fn set_up_customer(name: Str) -> Customer {
   _ = family.move(family.uncle, late, none, long)
   _ = family.move(family.aunt, late, round, round)
   _ = family.move(family.aunt, late, round, round, version: 1)
-  marked = moving([(late, round, round)]).replace("}]", `,"repair":true}]`)
-  _ = family.aunt.post(family.at("moves"), marked)
-  _ = family.aunt.post(family.at("moves"), marked.replace("repair", "plan"))
+  for mark in [Mark { repair: true }, Mark { plan: true }] {
+    _ = family.aunt.post(family.at("moves"), moving([(late, round, round)], marks: [mark]))
+  }
+
   _ = family.wish(family.aunt, gran, "apart", late, "{name} quarrel")
   (first, second) = (family.add_guest("{name} first"), family.add_guest("{name} second"))
   kin = ["adult", "linked_to"].map(tie => {
@@ -274,8 +275,7 @@ test "relatives keep the guest list, and it outlasts a power failure" with scena
   with_server(() => {
     family = Family()
     mom = family.add_guest("Mom")
-    child = json.object().put("name", "Kid").put("reply", "attending").put("adult", mom).finish()
-    expect family.aunt.post(family.at("guests"), child).text_at("needs") == "table"
+    expect family.post_child("Kid", mom).text_at("needs") == "table"
     family.reply(mom, "declined")
 
     power_loss()
@@ -357,14 +357,13 @@ test "a dispute can't be accepted for a guest who has since declined or been pin
     expect family.move(family.uncle, ann, none, right).text_at("dispute") == dispute
     expect family.host.get(family.at("disputes")).text_at("disputes.0.moves.0.now") == left
 
-    (verdict, accept) = (family.at("disputes/{dispute}/verdict"), field("verdict", "accepted"))
-    expect family.host.put(family.at("guests/{ann}/pin"), "").status() == 200
-    expect family.host.post(verdict, accept).text_at("error") == "pinned"
+    family.pin(ann)
+    expect family.settle(dispute, "accepted").text_at("error") == "pinned"
     expect family.host.delete(family.at("guests/{ann}/pin")).status() == 200
     family.reply(ann, "declined")
-    expect family.host.post(verdict, accept).text_at("error") == "not_attending"
+    expect family.settle(dispute, "accepted").text_at("error") == "not_attending"
 
-    expect family.host.post(verdict, field("verdict", "rejected")).status() == 204
+    expect family.settle(dispute, "rejected").status() == 204
     expect family.uncle.get(family.at("disputes")).text_at("disputes.0.verdict") == "rejected"
     expect family.aunt.delete(family.at("disputes/{dispute}")).status() == 404
     expect family.uncle.delete(family.at("disputes/{dispute}")).status() == 204
@@ -377,16 +376,13 @@ test "a verdict that races a decline never seats the guest, or undoes their repl
     family = Family()
     (left, right) = (family.add_table("Left", 2), family.add_table("Right", 2))
     (ann, bo) = (family.add_guest_at("Ann", left), family.add_guest("Bo"))
-    expect family.host.put(family.at("guests/{bo}/link"), field("guest", ann)).status() == 200
+    family.link(bo, ann)
     dispute = family.move(family.uncle, ann, none, right).text_at("dispute")
     decliner = if is_named { ann } else { bo }
     (ruling, _) = simulate(
       only: [],
       () => tasks.all(
-        () => family.host.post(
-          family.at("disputes/{dispute}/verdict"),
-          field("verdict", "accepted"),
-        ),
+        () => family.settle(dispute, "accepted"),
         () => family.reply(decliner, "declined"),
       ),
     )
@@ -596,7 +592,7 @@ test "a repair is submitted like any moves, and is checked again then" with scen
     expect not family.uncle.get(repairs).contains(wish)
     body = "\{\"moves\":{family.uncle.get(repairs).json_at("repairs.0.moves")}}"
 
-    expect family.host.put(family.at("guests/{bo}/pin"), "").status() == 200
+    family.pin(bo)
     expect family.uncle.post(family.at("moves"), body).text_at("error") == "pinned"
     expect family.host.delete(family.at("guests/{bo}/pin")).status() == 200
     expect family.uncle.post(family.at("moves"), body).text_at("outcome") == "applied"
@@ -609,19 +605,18 @@ test "a repair keeps a wish for a relative who can't see it" with scenarios {
     family = Family()
     (a, b, c) = (family.add_table("A", 2), family.add_table("B", 3), family.add_table("C", 1))
     gran = family.add_guest_at("Gran", a)
-    expect family.host.put(family.at("guests/{gran}/pin"), "").status() == 200
+    family.pin(gran)
     (ann, al) = (family.add_guest("Ann"), family.add_guest("Al"))
-    expect family.host.put(family.at("guests/{al}/link"), field("guest", ann)).status() == 200
+    family.link(al, ann)
     expect family.move(family.aunt, ann, none, a).status() == 200
     max = family.add_guest_at("Max", b)
     wish = family.wish(family.aunt, ann, "apart", max).text_at("id")
 
     repairs = family.at("tables/{a}/repairs")
     (hosts, uncles) = (family.host.get(repairs), family.uncle.get(repairs))
+    marks = List.filled(2, Mark { repair: true })
     expect "\{\"moves\":{hosts.json_at("repairs.0.moves")}}"
-      == moving([(ann, a, b), (max, b, c)], versions: [2, 1])
-        .replace("},", `,"repair":true},`)
-        .replace("}]", `,"repair":true}]`)
+      == moving([(ann, a, b), (max, b, c)], versions: [2, 1], marks)
     expect hosts.text_at("repairs.1.broken_wishes.0") == wish
     expect uncles.body == hosts.body.replace(json.quote(wish), "")
   })
@@ -663,7 +658,7 @@ test "a repair is refused while its table is full, and applied once there's room
 
 test "moves are a repair if any of them says so, and otherwise may overflow a table"
     with scenarios {
-  mark = each("", `,"repair":false`, `,"repair":true`)
+  mark = each(Mark {}, Mark { repair: false }, Mark { repair: true })
   with_server(() => {
     family = Family()
     (a, b) = (family.add_table("A", 3), family.add_table("B", 1))
@@ -671,9 +666,9 @@ test "moves are a repair if any of them says so, and otherwise may overflow a ta
     zed = family.add_guest_at("Zed", b)
 
     // Only the last move, which goes nowhere, gets the mark.
-    body = moving([(ann, a, b), (zed, b, b)]).replace("}]", "{mark}}]")
+    body = moving([(ann, a, b), (zed, b, b)], marks: [Mark {}, mark])
     reply = family.aunt.post(family.at("moves"), body)
-    if mark.ends_with("true") {
+    if mark.repair == true {
       expect reply.text_at("error") == "out_of_date" and family.sitters() == "A Ann; B Zed"
     } else {
       expect reply.text_at("outcome") == "applied" and family.sitters() == "A Mom Kid Tot; B Zed"
@@ -703,14 +698,14 @@ test "a repair that races a move for the last seat never costs its guest hers" w
 }
 
 test "moves are a plan if any of them says so, even if they're a repair too" with scenarios {
-  mark = each(`"plan":false`, `"plan":true`, `"repair":true,"plan":true`)
+  mark = each(Mark { plan: false }, Mark { plan: true }, Mark { repair: true, plan: true })
   with_server(() => {
     family = Family()
     (a, b) = (family.add_table("A", 1), family.add_table("B", 2))
     (ann, bo) = (family.add_guest_at("Ann", a), family.add_guest("Bo"))
-    body = moving([(ann, a, b), (bo, none, b)]).replace("}]", ",{mark}}]")
+    body = moving([(ann, a, b), (bo, none, b)], marks: [Mark {}, mark])
     reply = family.aunt.post(family.at("moves"), body)
-    if mark.ends_with("true") {
+    if mark.plan == true {
       expect reply.text_at("error") == "out_of_date" and reply.contains("ask for a plan again")
       expect family.sitters() == "A Ann; B"
     } else {
@@ -720,13 +715,14 @@ test "moves are a plan if any of them says so, even if they're a repair too" wit
 }
 
 test "a plan has up to 1,000 moves, and any other request up to 50" with scenarios {
-  (mark, limit) = each((`"plan":false`, 50), (`"repair":true`, 50), (`"plan":true`, 1_000))
+  (mark, limit) =
+    each((Mark { plan: false }, 50), (Mark { repair: true }, 50), (Mark { plan: true }, 1_000))
   with_server(() => {
     family = Family()
     (round, ann) = (family.add_table("Round", 1), family.add_guest("Ann"))
     for (count, status) in [(limit + 1, 400), (limit, 200)] {
       move: (Str, Str?, Str?) = (ann, none, round)
-      body = moving(List.filled(count, move)).replace("}]", ",{mark}}]")
+      body = moving(List.filled(count, move), marks: List.filled(count - 1, Mark {}) + [mark])
       expect family.aunt.post(family.at("moves"), body).status() == status
     }
   })
@@ -737,10 +733,12 @@ test "asking for a plan changes nothing, and posting it seats everyone once" wit
     family = Family()
     (_, b) = (family.add_table("A", 4), family.add_table("B", 3))
     firsts = ["Mom", "Ann", "Cy"].map(name => family.add_guest(name))
-    for (name, first) in [("Kid", 0), ("Tot", 0), ("Bo", 1), ("Di", 2)] {
-      path = "guests/{family.add_guest(name)}/{if first == 0 { "adult" } else { "link" }}"
-      expect family.host.put(family.at(path), field("guest", firsts[first])).status() == 200
+    for name in ["Kid", "Tot"] {
+      expect family.set_adult(family.add_guest(name), firsts[0]).status() == 200
     }
+
+    family.link(family.add_guest("Bo"), firsts[1])
+    family.link(family.add_guest("Di"), firsts[2])
 
     before = family.chart().body
     plan = family.aunt.get(family.at("plan"))
@@ -899,8 +897,7 @@ test "a wish counts nowhere while it's about a child who can't sit" with scenari
   with_server(() => {
     TwoTables { family, ann, cy, .. } = TwoTables()
     host = family.host
-    child = json.object().put("name", "Kit").put("reply", "attending").put("adult", cy).finish()
-    _ = family.wish(host, host.post(family.at("guests"), child).text_at("id"), "apart", ann)
+    _ = family.wish(host, family.add_child("Kit", cy), "apart", ann)
     expect family.wish_counts(host) == "A 1 0; B 1 0"
 
     family.reply(cy, "awaited")
@@ -1001,7 +998,7 @@ test "a child who gets another adult leaves their family where it is, unless the
     (kit, _) = (family.add_child("Kit", mum), family.add_child("Liv", mum))
     dad = family.add_guest_at("Dad", b)
     pinned = if is_kit_pinned { kit } else { mum }
-    expect family.host.put(family.at("guests/{pinned}/pin"), "").status() == 200
+    family.pin(pinned)
 
     before = family.chart().body
     reply = family.set_adult(kit, dad)
@@ -1050,8 +1047,7 @@ test "a swap that unseats a couple is left to a host, unless its sender saw that
     } else {
       expect reply.status() == 202 and reply.text_at("outcome") == "disputed"
       expect family.sitters() == "A Ann Bo; B Cy Di"
-      verdict = family.at("disputes/{reply.text_at("dispute")}/verdict")
-      expect family.host.post(verdict, field("verdict", "accepted")).status() == 204
+      expect family.settle(reply.text_at("dispute"), "accepted").status() == 204
     }
 
     expect family.sitters() == "A Cy; B Di" and family.waiters() == "Ann at B, Bo at B"
