@@ -2,7 +2,7 @@
 import format { Flat }
 import json { Json }
 import server/scenarios { Reply, TestClient, anonymous, as_user }
-import ./chart { GuestId, Move, TableId }
+import ../chart { GuestId, Move, TableId }
 
 pub fn sign_up(name: Str) -> TestClient {
   as_user(name).with_login(anonymous().post("/join", "name={name}&password={name}+password", :form))
