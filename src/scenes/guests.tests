@@ -1,4 +1,5 @@
 // Tables and guests, with their links, pins and required adults.
+import json
 import server/scenarios { power_loss, start }
 import ../main { with_server }
 import ./family { Family, field }
@@ -16,6 +17,16 @@ test "relatives keep the guest list, and it outlasts a power failure" with scena
     expect chart.text_at("not_attending.0.name") == "Mom"
     expect chart.int_at("unseated.size") == 1 and chart.text_at("unseated.0.needs") == "adult"
     expect family.caterer.get(family.at("chart")).status() == 403
+  })
+}
+
+test "a guest's name has up to 200 bytes, in a body of up to 64 KiB" with scenarios {
+  with_server(() => {
+    family = Family()
+    longest = "ד".repeat(100)
+    for (name, status) in [(copy longest, 201), (longest + "a", 400), ("a".repeat(70_000), 413)] {
+      expect family.aunt.post(family.at("guests"), field("name", name)).status() == status
+    }
   })
 }
 
@@ -93,5 +104,38 @@ test "a child who gets another adult leaves their family where it is, unless the
       expect family.sitters() == "A Mum Stepdad Liv; B Kit Dad"
       expect family.seated_groups() == "Mum+Stepdad+Liv Kit+Dad"
     }
+  })
+}
+
+test "once a child's adult is cleared, the next counts as their first, and the groups join"
+    with scenarios {
+  with_server(() => {
+    family = Family()
+    (a, b) = (family.add_table("A", 4), family.add_table("B", 4))
+    kit = family.add_child("Kit", family.add_guest_at("Mum", a))
+    dad = family.add_guest_at("Dad", b)
+    expect family.sitters() == "A Mum Kit; B Dad"
+
+    expect family.host.delete(family.at("guests/{kit}/adult")).status() == 200
+    expect family.set_adult(kit, dad).status() == 200
+    expect family.sitters() == "A; B Mum Kit Dad" and family.seated_groups() == "Mum+Kit+Dad"
+  })
+}
+
+test "an adult can't become a child, or their own adult, and a new guest has one tie at most"
+    with scenarios {
+  with_server(() => {
+    family = Family()
+    (mum, dad) = (family.add_guest("Mum"), family.add_guest("Dad"))
+    _ = family.add_child("Kit", mum)
+    before = family.chart().body
+    for (child, code) in [(mum, "has_children"), (dad, "not_an_adult")] {
+      refusal = family.set_adult(child, dad)
+      expect refusal.status() == 409 and refusal.text_at("error") == code
+    }
+
+    both = json.object().put("name", "Liv").put("linked_to", dad).put("adult", mum).finish()
+    expect family.aunt.post(family.at("guests"), both).status() == 400
+    expect family.chart().body == before
   })
 }

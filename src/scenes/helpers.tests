@@ -41,6 +41,19 @@ test "an invitation that has ended lets nobody in" with scenarios {
   })
 }
 
+test "a helper can't change roles by an invitation, and doesn't use it up" with scenarios {
+  with_server(() => {
+    (family, cousin) = (Family(), sign_up("cousin"))
+    code = family.invite(family.host, "host")
+    refusal = family.aunt.post(family.at("helpers"), code)
+    expect refusal.status() == 409 and refusal.text_at("error") == "already_helping"
+    expect family.aunt.get("/parties").text_at("parties.0.role") == "relative"
+
+    expect cousin.post(family.at("helpers"), code).status() == 201
+    expect cousin.get("/parties").text_at("parties.0.role") == "host"
+  })
+}
+
 test "a repeated write shows nothing of a party that went with its last host" with scenarios {
   with_server(() => {
     family = Family()

@@ -1,7 +1,11 @@
 // Guests' meals, and the caterer's counts of them.
 import json
-import server/scenarios
+import server/rules
+import server/saved_state
+import server/scenarios { start }
+import ../chart as charts { Card, Chart }
 import ../main { with_server }
+import ../state { database }
 import ./family { Family, field }
 
 test "the caterer gets meal counts by table, with no names" with scenarios {
@@ -82,6 +86,35 @@ test "a meal that shows nothing is refused, as a blank one is" with scenarios {
       expect replies[0].status() == 400 and replies[0].body == replies[1].body
     }
 
+    expect family.caterer.get(family.at("meals")).json_at("total") == `{"standard":1}`
+  })
+}
+
+// No route stores a meal that shows nothing any more, so this saves a chart as an earlier release
+// could have.
+fn save_old_meal(party: Str) {
+  var chart = Chart()
+  chart.add_guest("ann", Card { name: "Ann", reply: :awaited, meal: "\u{200b}" }, :alone)
+  with saved_state.Store = database.open() {
+    database.change(rules.no_caller(), (state, _) => state.save_chart(party, chart))
+  }
+}
+
+fn main_with_old_meal() -> u8 {
+  if Env.get("OLD_PARTY") is some(party) {
+    save_old_meal(party) catch _ { panic("the old chart wasn't saved") }
+  }
+
+  main.main()
+}
+
+test "a stored meal that shows nothing stops no edit, and counts as standard" with scenarios {
+  scenarios.run(main_with_old_meal, () => {
+    family = Family()
+    start(["OLD_PARTY={family.path.trim_prefix("/parties/")}"])
+
+    reply = family.aunt.patch(family.at("guests/ann"), field("reply", "attending"))
+    expect reply.status() == 200 and reply.text_at("meal") == "\u{200b}"
     expect family.caterer.get(family.at("meals")).json_at("total") == `{"standard":1}`
   })
 }

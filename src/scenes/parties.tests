@@ -1,6 +1,8 @@
 // Accounts and parties.
+import json
 import server/scenarios { becomes_true, day, wait }
 import ../main { with_server }
+import ../parties { PartyPage }
 import ./family { Family, field, sign_up }
 
 test "an old session needs the password to delete the account" with scenarios {
@@ -21,6 +23,28 @@ test "a member starts at most 20 parties, each with a name" with scenarios {
     }
 
     expect ann.post("/parties", `{"name":"One more"}`).status() == 409
+  })
+}
+
+test "a member's parties are listed 50 at a time" with scenarios {
+  with_server(() => {
+    caterer = sign_up("cook")
+    var started = Set<Text>()
+    for name in ["ann", "bo", "cy"] {
+      host = sign_up(name)
+      for _ in 0..17 {
+        id = host.post("/parties", field("name", "Party")).text_at("id")
+        code = host.post("/parties/{id}/invitations", field("role", "caterer")).text_at("code")
+        expect caterer.post("/parties/{id}/helpers", field("code", code)).status() == 201
+        started.add(id)
+      }
+    }
+
+    first = json.decode<PartyPage>(caterer.get("/parties").body)
+    next = first.next else panic("the first page has no `next`")
+    second = json.decode<PartyPage>(caterer.get("/parties?from={next.percent_encode()}").body)
+    expect first.parties.size == 50 and second.parties.size == 1 and second.next is none
+    expect Set.of((first.parties + second.parties).map(party => copy party.id)) == started
   })
 }
 

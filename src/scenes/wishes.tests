@@ -23,6 +23,16 @@ test "a relative sees their own wishes, and a host settles those that clash" wit
   })
 }
 
+test "a wish's note has up to 1,000 bytes" with scenarios {
+  with_server(() => {
+    family = Family()
+    (ann, bo) = (family.add_guest("Ann"), family.add_guest("Bo"))
+    for (size, status) in [(1_000, 201), (1_001, 400)] {
+      expect family.wish(family.aunt, ann, "apart", bo, "a".repeat(size)).status() == status
+    }
+  })
+}
+
 test "within a family, only wishes about the same two guests clash" with scenarios {
   with_server(() => {
     family = Family()
