@@ -1,4 +1,4 @@
-import ./edits { Step, take_step }
+import ./edits { Step, after_steps, history_of }
 import ./sketch { moves, reply, show, sketch }
 
 test "a group that doesn't fit waits together, and bumps nobody" {
@@ -132,11 +132,7 @@ fn is_waiting(chart: Chart, guest: Guest) -> Bool {
 test "after any edits, groups are whole and nobody waits for seats that are free" (
   steps: List<Step>,
 ) {
-  var chart = sketch("A4 mom+dad+kid<; B2 ann+bo; C2 cy")
-  for step in steps {
-    var edited = copy chart
-    take_step(edit edited, step) catch _ { continue }
-    chart = edited
+  for chart in history_of(sketch("A4 mom+dad+kid<; B2 ann+bo; C2 cy"), steps) {
     guests = chart.guests.values()
     for guest in guests {
       group = guests.filter(other => other.group == guest.group)
@@ -190,13 +186,7 @@ fn expect_joins_adult(before: Chart, child: GuestId, adult: GuestId) {
 test "after any edits, any child joins any adult, and nobody else is disturbed" (
   steps: List<Step>,
 ) {
-  var chart = sketch("A4 mom+dad+kid<; B2 ann+bo<; C2; - cy")
-  for step in steps {
-    var edited = copy chart
-    take_step(edit edited, step) catch _ { continue }
-    chart = edited
-  }
-
+  chart = after_steps(sketch("A4 mom+dad+kid<; B2 ann+bo<; C2; - cy"), steps)
   for child, _ in chart.guests {
     if chart.guests.any((_, guest) => guest.adult == child) { continue }
     for adult, found in chart.guests {

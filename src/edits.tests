@@ -52,3 +52,20 @@ pub fn take_step(edit chart: Chart, step: Step) {
     :fold(at) => chart.remove_table(at.id())
   }
 }
+
+// The first chart, and then the chart after each step that isn't refused.
+pub fn history_of(first: Chart, steps: [Step]) -> List<Chart> {
+  var history: List<Chart> = [first]
+  for step in steps {
+    var edited = copy history[history.size - 1]
+    take_step(edit edited, step) catch _ { continue }
+    history.push(edited)
+  }
+
+  history
+}
+
+// The last chart of that history.
+pub fn after_steps(first: Chart, steps: [Step]) -> Chart {
+  history_of(first, steps).last() else panic("a history has its first chart")
+}

@@ -1,5 +1,5 @@
 import ./chart as charts { Card, GuestId, Rsvp }
-import ./edits { Step, take_step }
+import ./edits { Step, history_of, take_step }
 import ./sketch { moves, reply, show, sketch }
 
 test "swaps of different guests merge, in either order" {
@@ -209,11 +209,9 @@ fn was_moved(history: [Chart], id: GuestId) -> Bool {
 
 // After each step, tries a move of each guest from each chart so far, with and without a version.
 fn expect_no_overwrites(steps: [Step]) {
-  var history: List<Chart> = [sketch("A4 mom+dad+kid<; B2 ann+bo; C2 cy; D9")]
-  for step in steps {
-    var edited = copy history[history.size - 1]
-    take_step(edit edited, step) catch _ { continue }
-
+  first = sketch("A4 mom+dad+kid<; B2 ann+bo; C2 cy; D9")
+  var history: List<Chart> = [first]
+  for edited in history_of(first, steps)[1..] {
     // The server never gives a deleted guest's id to a new one.
     added = edited.guests.keys().filter(id => not history[history.size - 1].guests.has(id))
     if history.any(earlier => added.any(id => earlier.guests.has(id))) { history.clear() }
@@ -257,8 +255,8 @@ test "no four edits of two guests let an old move overwrite a later one" {
   expect_no_overwrites(List.filled_by(4, _ => choices[each(0..7)]))
 }
 
-// Whether each of the guest's group can sit.
-fn group_of(chart: Chart, id: GuestId) -> Map<GuestId, Bool> {
+// Each member of the guest's group, and whether they can sit.
+fn who_can_sit(chart: Chart, id: GuestId) -> Map<GuestId, Bool> {
   members = chart.guests.filter((_, guest) => guest.group == chart.guests[id].group)
   Map.of(members.keys(), member => (copy member, chart.can_sit(members[member])))
 }
@@ -270,7 +268,7 @@ fn news_of(history: [Chart], id: GuestId) -> News {
   var news = News.nothing
   for index in 1..history.size {
     (before, after) = (history[index - 1], history[index])
-    (was, now) = (group_of(before, id), group_of(after, id))
+    (was, now) = (who_can_sit(before, id), who_can_sit(after, id))
     if before.guests[id].table != after.guests[id].table
         or now.any((other, _) => not was.has(other)) {
       return :moved_or_joined
@@ -301,13 +299,7 @@ fn expect_outcome(history: [Chart], moves: [Move]) {
 
 // Tries each guest's swaps, and their move to no table, from each chart on the way to the last.
 fn expect_outcomes(steps: [Step]) {
-  var history: List<Chart> = [sketch("A4 mom+dad+kid<; B2 ann+bo; C2 cy")]
-  for step in steps {
-    var edited = copy history[history.size - 1]
-    take_step(edit edited, step) catch _ { continue }
-    history.push(edited)
-  }
-
+  history = history_of(sketch("A4 mom+dad+kid<; B2 ann+bo; C2 cy"), steps)
   latest = history[history.size - 1]
   for age, seen in history {
     for id, guest in seen.guests {

@@ -1,6 +1,6 @@
 import random
 import ./chart as charts { Card, Company, Rsvp, Table }
-import ./edits { Step, take_step }
+import ./edits { Step, history_of }
 import ./sketch { moves, reply, show, sketch, wish }
 
 fn planned(chart: Chart, wishes: [Str] = []) -> Plan {
@@ -220,12 +220,9 @@ test "a plan doesn't depend on who made the wishes, why or in what order" (seed:
 }
 
 test "however late a plan or a part of it is taken, sitters stay put" (steps: List<Step>) {
-  var chart = sketch("A1 ann bo; B3; C2; - mom+dad+kid< cy")
-  suggested = planned(chart).unmarked()
-  for step in steps {
-    var edited = copy chart
-    take_step(edit edited, step) catch _ { continue }
-    chart = edited
+  first = sketch("A1 ann bo; B3; C2; - mom+dad+kid< cy")
+  suggested = planned(first).unmarked()
+  for chart in history_of(first, steps) {
     for count in 1..=suggested.size {
       var after = copy chart
       _ = merge.merge_suggestion(edit after, suggested[..count], :plan) catch _ { continue }

@@ -1,6 +1,6 @@
 // Who gets a table's seats when there aren't enough. The claims allow any seating that fits.
 import ./chart as charts { Chart, GuestId, Move, Table, TableId }
-import ./edits { Step, take_step }
+import ./edits { Step, after_steps, history_of, take_step }
 import ./merge
 import ./sketch { sketch }
 
@@ -66,13 +66,9 @@ fn crowded_chart() -> Chart {
 test "no edit, and no resizing after it, gives a seat to a guest with less of a call on it" (
   steps: List<Step>,
 ) {
-  var chart = crowded_chart()
-  for step in steps {
-    var edited = copy chart
-    take_step(edit edited, step) catch _ { continue }
-    expect_fair_seats(chart, edited)
-    chart = edited
-
+  history = history_of(crowded_chart(), steps)
+  for index, chart in history {
+    if index > 0 { expect_fair_seats(history[index - 1], chart) }
     for at, _ in chart.tables {
       for seats in 1..=6 {
         var resized = copy chart
@@ -85,13 +81,7 @@ test "no edit, and no resizing after it, gives a seat to a guest with less of a 
 
 // These include moves that leave a guest where they are.
 test "no two moves give a seat to a guest with less of a call on it" (steps: List<Step>) {
-  var chart = crowded_chart()
-  for step in steps {
-    var edited = copy chart
-    take_step(edit edited, step) catch _ { continue }
-    chart = edited
-  }
-
+  chart = after_steps(crowded_chart(), steps)
   places: List<TableId?> = chart.tables.keys().map(at => some(at)) + [none]
   choices = chart.guests.keys().flat_map(guest => places.map(to => Move { guest, from: none, to }))
   for first in choices {

@@ -1,4 +1,4 @@
-import ./edits { Step, take_step }
+import ./edits { Step, after_steps }
 import ./sketch { reply, sketch, wish }
 
 test "a wish is met, broken or pending" {
@@ -28,13 +28,7 @@ test "whatever the links, two wishes share a clash just if they contradict each 
   steps: List<Step>,
   drawn: List<(Pick, Kind, Pick)>,
 ) {
-  var chart = sketch("A4 mom+dad+kid<+cy; B2 ann+bo; C1; - new")
-  for step in steps {
-    var edited = copy chart
-    take_step(edit edited, step) catch _ { continue }
-    chart = edited
-  }
-
+  chart = after_steps(sketch("A4 mom+dad+kid<+cy; B2 ann+bo; C1; - new"), steps)
   var wishes = List<(Text, Wish)>()
   ids = chart.guests.keys()
   for index, (one, kind, other) in drawn {
@@ -59,12 +53,7 @@ test "whatever the links, two wishes share a clash just if they contradict each 
 }
 
 test "a table counts its guests' wishes once each, whatever the edits" (steps: List<Step>) {
-  var chart = sketch("A3 mom+dad+kid< ann; B2 bo; C1; - cy")
-  for step in steps {
-    var edited = copy chart
-    take_step(edit edited, step) catch _ { continue }
-    chart = edited
-  }
+  chart = after_steps(sketch("A3 mom+dad+kid< ann; B2 bo; C1; - cy"), steps)
 
   // Each pair is wished together twice and apart once, so the counts follow from who is where.
   var wishes = List<(Text, Wish)>()
