@@ -1,10 +1,10 @@
 import random
 import ./chart as charts { Card, Company, Rsvp, Table }
 import ./edits { Step, history_of }
-import ./sketch { moves, reply, show, sketch, wish }
+import ./sketch { moves, random_wishes, reply, show, sketch, wish, wishes_from }
 
 fn planned(chart: Chart, wishes: [Str] = []) -> Plan {
-  plan = suggest(chart, wishes.map(text => (Text(text), wish(text))))
+  plan = suggest(chart, wishes_from(wishes))
   expect not plan.search_cut_short
   plan
 }
@@ -106,7 +106,7 @@ test "180 guests fill 18 tables, and every wish is met" {
 
 // Up to five groups, whose guests are mixed together on the guest list. Some join a group or accept
 // after it has sat down.
-fn small_chart(edit rng: random.Rng) -> Chart {
+fn chart_to_plan(edit rng: random.Rng) -> Chart {
   var chart = sketch(["A", "B", "C"].map(name => "{name}{1 + rng.below(5)}").join(";"))
   for count in 0..12 {
     (id, other) = (GuestId("guest{count}"), GuestId("guest{rng.below(5)}"))
@@ -132,13 +132,6 @@ fn small_chart(edit rng: random.Rng) -> Chart {
   }
 
   chart
-}
-
-fn random_wishes(edit rng: random.Rng, chart: Chart, count: Size) -> List<(Text, Wish)> {
-  List.filled_by(count, index => {
-    (guests, kind) = (rng.sample(chart.guests.keys(), 2), Kind.all[rng.below(2)])
-    ("wish {index}", Wish { author: "aunt", kind, first: guests[0], second: guests[1] })
-  })
 }
 
 // Every way to send some of the groups that may be placed to tables, including their own.
@@ -181,7 +174,7 @@ fn score(chart: Chart, wishes: [(Text, Wish)], tried: [Move]) -> (Int, Int, Int,
 test "no plan beats the one that's suggested" (seed: u64) {
   var rng = random.new(seed)
   for wish_count in [0, 0, 2, 5, 10, 30] {
-    chart = small_chart(edit rng)
+    chart = chart_to_plan(edit rng)
     wishes = random_wishes(edit rng, chart, wish_count)
     (plan, plans) = (suggest(chart, wishes), every_plan(chart))
     expect not plan.search_cut_short and plans.has(plan.unmarked())
@@ -192,7 +185,7 @@ test "no plan beats the one that's suggested" (seed: u64) {
 
 test "a plan that's taken at once does just what it lists" (seed: u64) {
   var rng = random.new(seed)
-  chart = small_chart(edit rng)
+  chart = chart_to_plan(edit rng)
   wishes = random_wishes(edit rng, chart, 10)
   plan = suggest(chart, wishes)
 
@@ -211,7 +204,7 @@ test "a plan that's taken at once does just what it lists" (seed: u64) {
 
 test "a plan doesn't depend on who made the wishes, why or in what order" (seed: u64) {
   var rng = random.new(seed)
-  chart = small_chart(edit rng)
+  chart = chart_to_plan(edit rng)
   wishes = random_wishes(edit rng, chart, 10)
   others = wishes.map(((id, made)) => (copy id, Wish { ..made, author: "uncle", note: "A feud." }))
   var plan = suggest(chart, others.reversed())

@@ -1,11 +1,10 @@
 import random
 import ./chart as charts { Card, Company }
-import ./sketch { moves, reply, show, sketch, wish }
-import ./wish as wishing { Kind }
+import ./sketch { moves, random_wishes, reply, show, sketch, wishes_from }
 
 // Checks each move's version, and then leaves it out, so that a test can write just the tables.
 fn offered(chart: Chart, wishes: [Str]) -> List<Repair> {
-  found = suggest(chart, wishes.map(text => (Text(text), wish(text))), "A")
+  found = suggest(chart, wishes_from(wishes), "A")
   expect not found.search_cut_short
   var repairs = copy found.repairs
   for edit repair in repairs {
@@ -142,33 +141,51 @@ test "a wish is broken if keeping it would cost more" {
     == full_repair("ann A B", "ann", ["ann together bo"])
 }
 
-fn random_chart(edit rng: random.Rng) -> Chart {
-  sections = ["A", "B", "C", "D"].map(at => {
-    groups = List.filled_by(1 + rng.below(3), group => {
+// Each table is a name, its seats and its number of groups. One guest in `pin_odds` is pinned, and
+// one in `decline_odds` has declined.
+fn random_chart(
+  edit rng: random.Rng,
+  tables: [(Str, Int, Size)],
+  largest_group: Size,
+  pin_odds: Size,
+  decline_odds: Size,
+) -> Chart {
+  sections = tables.map(((at, seats, group_count)) => {
+    groups = List.filled_by(group_count, group => {
       var text = "{at}{group}"
-      for member in 0..rng.below(4) { text += "+{at}{group}{member}{"<".repeat(rng.below(2))}" }
+      for member in 0..rng.below(largest_group) {
+        text += "+{at}{group}{member}{"<".repeat(rng.below(2))}"
+      }
+
       text
     })
 
-    "{at}{3 + rng.below(5)} {groups.join(" ")}"
+    "{at}{seats} {groups.join(" ")}"
   })
 
   var chart = sketch(sections.join(";"))
   for id in chart.guests.keys() {
-    if rng.below(8) == 0 { chart.set_pinned(id, true) }
-    if rng.below(8) == 0 { reply(edit chart, id, :declined) }
+    if rng.below(pin_odds) == 0 { chart.set_pinned(id, true) }
+    if rng.below(decline_odds) == 0 { reply(edit chart, id, :declined) }
   }
 
   chart
 }
 
-fn random_wishes(edit rng: random.Rng, chart: Chart, count: Size) -> List<(Text, Wish)> {
-  var guests = chart.guests.keys()
-  List.filled_by(count, index => {
-    rng.shuffle(edit guests)
-    kind = Kind.all[rng.below(2)]
-    ("wish {index}", Wish { author: "aunt", kind, first: guests[0], second: guests[1] })
-  })
+fn four_tables(edit rng: random.Rng) -> Chart {
+  tables: List<(Str, Int, Size)> =
+    ["A", "B", "C", "D"].map(at => (at, 3 + rng.below(5), 1 + rng.below(3)))
+  random_chart(edit rng, tables, largest_group: 4, pin_odds: 8, decline_odds: 8)
+}
+
+// A chart that's small enough for every set of moves to be made on it. Table A usually overflows.
+fn three_small_tables(edit rng: random.Rng) -> Chart {
+  tables: List<(Str, Int, Size)> = [
+    ("A", 1 + rng.below(4), 3),
+    ("B", 3 + rng.below(4), 1),
+    ("C", 2 + rng.below(4), 1),
+  ]
+  random_chart(edit rng, tables, largest_group: 3, pin_odds: 12, decline_odds: 5)
 }
 
 // How many of the guests who waited at a table now have a seat, there or elsewhere.
@@ -180,7 +197,7 @@ fn newly_seated(before: Chart, after: Chart, at: TableId) -> Int {
 
 test "every repair can be submitted, helps, and harms nobody" (seed: u64) {
   var rng = random.new(seed)
-  chart = random_chart(edit rng)
+  chart = four_tables(edit rng)
   wishes = random_wishes(edit rng, chart, each(0, 20))
   for at, _ in chart.tables {
     for repair in suggest(chart, wishes, at).repairs {
@@ -238,27 +255,6 @@ fn sets_of_moves(chart: Chart) -> List<List<Move>> {
   sets
 }
 
-// A chart that's small enough for every set of moves to be made on it. Table A usually overflows.
-fn small_chart(edit rng: random.Rng) -> Chart {
-  sections = [("A", 3, 1), ("B", 1, 3), ("C", 1, 2)].map(((at, count, fewest_seats)) => {
-    groups = List.filled_by(count, group => {
-      var text = "{at}{group}"
-      for member in 0..rng.below(3) { text += "+{at}{group}{member}{"<".repeat(rng.below(2))}" }
-      text
-    })
-
-    "{at}{fewest_seats + rng.below(4)} {groups.join(" ")}"
-  })
-
-  var chart = sketch(sections.join(";"))
-  for id in chart.guests.keys() {
-    if rng.below(12) == 0 { chart.set_pinned(id, true) }
-    if rng.below(5) == 0 { reply(edit chart, id, :declined) }
-  }
-
-  chart
-}
-
 fn expect_best_repairs(chart: Chart, wishes: [(Text, Wish)]) {
   Suggestions { repairs, search_cut_short, .. } = suggest(chart, wishes, "A")
   expect not search_cut_short
@@ -277,7 +273,7 @@ fn expect_best_repairs(chart: Chart, wishes: [(Text, Wish)]) {
 test "no set of up to four moves beats the first repair" (seed: u64) {
   var rng = random.new(seed)
   for wish_count in [0, 0, 2, 4, 6, 8, 12, 20] {
-    chart = small_chart(edit rng)
+    chart = three_small_tables(edit rng)
     expect_best_repairs(chart, random_wishes(edit rng, chart, wish_count))
   }
 }

@@ -1,4 +1,6 @@
-// Charts written as one line of text, for tests. A guest's or a table's id is its name.
+// Charts, moves and wishes for tests, written as one line of text or drawn at random. A guest's or
+// a table's id is its name.
+import random
 import ./chart { Card, Chart, Company, GuestId, Move, Rsvp, Table, TableId }
 import ./wish as wishing { Kind, Wish }
 
@@ -81,4 +83,16 @@ pub fn wish(text: Str) -> Wish {
     first: GuestId(first),
     second: GuestId(second),
   }
+}
+
+// Reads several wishes, each of which has its text as its id.
+pub fn wishes_from(texts: [Str]) -> List<(Text, Wish)> {
+  texts.map(text => (Text(text), wish(text)))
+}
+
+pub fn random_wishes(edit rng: random.Rng, drawn: Chart, count: Size) -> List<(Text, Wish)> {
+  List.filled_by(count, index => {
+    (guests, kind) = (rng.sample(drawn.guests.keys(), 2), Kind.all[rng.below(2)])
+    ("wish {index}", Wish { author: "aunt", kind, first: guests[0], second: guests[1] })
+  })
 }

@@ -1,5 +1,5 @@
 import ./edits { Step, after_steps }
-import ./sketch { reply, sketch, wish }
+import ./sketch { reply, sketch, wish, wishes_from }
 
 test "a wish is met, broken or pending" {
   var chart = sketch("A3 ann bo di; B1 cy; - ed")
@@ -10,7 +10,7 @@ test "a wish is met, broken or pending" {
 }
 
 test "wishes clash in either order, and through links" {
-  wishes = ["ann together cy", "cy apart bo", "ann apart di"].map(text => (Text(text), wish(text)))
+  wishes = wishes_from(["ann together cy", "cy apart bo", "ann apart di"])
   expect clashes(sketch("- ann+bo cy di"), wishes)
     == [Clash { together: ["ann together cy"], apart: ["cy apart bo"] }]
 }
