@@ -11,51 +11,51 @@ import server/members
 import server/private_rows
 import server/saved_state
 import ./access
-import ./accounts
+import ./account_routes
 import ./chart
-import ./helpers
-import ./moves
-import ./parties
+import ./chart_routes
+import ./helper_routes
+import ./move_routes
+import ./party_routes
 import ./plan
-import ./planning
 import ./privacy
 import ./repair
 import ./state { database }
-import ./wishes
+import ./wish_routes
 
 // A party's private rows can only be read for one of its helpers, through access.stet.
 claim never uses private_rows.read_as except [access.viewer_for, access.writer_for]
 
 // Wishes are looked at only by the five replies that privacy.stet has a proof for.
 claim never uses state.State.wishes_at except [
-  wishes.list_reply,
-  planning.chart_reply,
-  moves.repairs_reply,
-  moves.plan_reply,
+  wish_routes.list_reply,
+  chart_routes.chart_reply,
+  move_routes.repairs_reply,
+  move_routes.plan_reply,
 ]
 
-claim never uses state.State.find_wish except [wishes.remove_reply]
-claim never uses moves.repairs_reply except [moves.suggest_repairs]
-claim never uses moves.plan_reply except [moves.suggest_plan]
+claim never uses state.State.find_wish except [wish_routes.remove_reply]
+claim never uses move_routes.repairs_reply except [move_routes.suggest_repairs]
+claim never uses move_routes.plan_reply except [move_routes.suggest_plan]
 
 // Moves are made only by a merge, by a host's verdict, or on a copy to try a repair or a plan.
 claim never uses chart.Chart.make_moves except [
-  moves.save_merge,
-  moves.settle,
+  move_routes.save_merge,
+  move_routes.settle,
   repair.try_out,
   plan.try_out,
 ]
 
 // A guest's reply changes only by the route for it.
-claim never uses chart.Chart.set_card except [planning.change_card]
+claim never uses chart.Chart.set_card except [chart_routes.change_card]
 
 fn add_routes(edit router: http.Router<Text>) {
-  accounts.add_routes(edit router)
-  parties.add_routes(edit router)
-  helpers.add_routes(edit router)
-  planning.add_routes(edit router)
-  moves.add_routes(edit router)
-  wishes.add_routes(edit router)
+  account_routes.add_routes(edit router)
+  party_routes.add_routes(edit router)
+  helper_routes.add_routes(edit router)
+  chart_routes.add_routes(edit router)
+  move_routes.add_routes(edit router)
+  wish_routes.add_routes(edit router)
   router.health("/healthz", () => true)
 }
 

@@ -7,13 +7,13 @@ import server/http { Response, SignedIn }
 import server/members { Members }
 import server/saved_state { Tx }
 import ./access
-import ./helpers
-import ./moves
-import ./parties
-import ./planning
+import ./chart_routes
+import ./helper_routes
+import ./move_routes
+import ./party_routes
 import ./state { State }
 import ./wish as wishing { Wish }
-import ./wishes
+import ./wish_routes
 
 // One wish is added, deleted or replaced.
 pub data Rewrite { key: (Text, Text), wish: Wish? }
@@ -52,10 +52,10 @@ pub type Get =
 
 fn reply_to(state: State, accounts: Members, caller: SignedIn<Text>, get: Get) -> Response {
   match get {
-    :parties(from) => http.json_of(200, parties.list_reply(state, caller, from))
-    :helpers(party) => http.json_of(200, helpers.list_reply(state, accounts, caller, party))
-    :meals(party) => http.json_of(200, planning.meals_reply(state, caller, party))
-    :disputes(party) => http.json_of(200, moves.disputes_reply(state, caller, party))
+    :parties(from) => http.json_of(200, party_routes.list_reply(state, caller, from))
+    :helpers(party) => http.json_of(200, helper_routes.list_reply(state, accounts, caller, party))
+    :meals(party) => http.json_of(200, chart_routes.meals_reply(state, caller, party))
+    :disputes(party) => http.json_of(200, move_routes.disputes_reply(state, caller, party))
   }
 }
 
@@ -84,8 +84,8 @@ pub fn list_and_chart_ignore_hidden_wishes(
   claim result
 
   other = rewritten(state, rewrite)
-  before = outcome(() => wishes.list_reply(state, caller, party))
-  after = outcome(() => wishes.list_reply(other, caller, party))
+  before = outcome(() => wish_routes.list_reply(state, caller, party))
+  after = outcome(() => wish_routes.list_reply(other, caller, party))
 
   // The two lists have the same wishes, in order of id, so they're the same list.
   if outcome(() => access.viewer_for(state, caller, party, :plan)) is :replied(viewer) {
@@ -99,8 +99,8 @@ pub fn list_and_chart_ignore_hidden_wishes(
     }
   }
 
-  chart_before = outcome(() => planning.chart_reply(state, caller, party))
-  chart_after = outcome(() => planning.chart_reply(other, caller, party))
+  chart_before = outcome(() => chart_routes.chart_reply(state, caller, party))
+  chart_after = outcome(() => chart_routes.chart_reply(other, caller, party))
   proof_only(
     if is_hidden(rewrite, state, caller.id) {
       identical(before, after) and identical(chart_before, chart_after)
@@ -112,7 +112,7 @@ fn try_deleting(state: State, tx: Tx, party: Str, id: Str) -> Response {
   var scratch = copy state
 
   // allow(lost-edit): only the reply is compared.
-  wishes.remove_reply(edit scratch, tx, party, id)
+  wish_routes.remove_reply(edit scratch, tx, party, id)
 }
 
 pub fn deleting_ignores_hidden_wishes(
@@ -141,8 +141,8 @@ pub fn repairs_tell_outsiders_nothing(
   claim result
 
   other = rewritten(state, rewrite)
-  before = outcome(() => moves.repairs_reply(state, caller, party, id))
-  after = outcome(() => moves.repairs_reply(other, caller, party, id))
+  before = outcome(() => move_routes.repairs_reply(state, caller, party, id))
+  after = outcome(() => move_routes.repairs_reply(other, caller, party, id))
   role = state.helpers.get((party, caller.id))
   proof_only(if role is none or role == :caterer { identical(before, after) })
 }
@@ -157,8 +157,8 @@ pub fn plan_tells_outsiders_nothing(
   claim result
 
   other = rewritten(state, rewrite)
-  before = outcome(() => moves.plan_reply(state, caller, party))
-  after = outcome(() => moves.plan_reply(other, caller, party))
+  before = outcome(() => move_routes.plan_reply(state, caller, party))
+  after = outcome(() => move_routes.plan_reply(other, caller, party))
   role = state.helpers.get((party, caller.id))
   proof_only(if role is none or role == :caterer { identical(before, after) })
 }

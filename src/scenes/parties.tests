@@ -2,7 +2,7 @@
 import json
 import server/scenarios { becomes_true, day, wait }
 import ../main { with_server }
-import ../parties { PartyPage }
+import ../party_routes { PartyPage }
 import ./family { Family, field, sign_up }
 
 test "an old session needs the password to delete the account" with scenarios {

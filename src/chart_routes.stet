@@ -1,4 +1,4 @@
-// The routes for a chart's tables and guests.
+// The routes that show a chart and its meals, and that edit its tables and guests.
 import error
 import json { Json }
 import server/http { Created, Reply, Request, Response, SignedIn }

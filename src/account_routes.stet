@@ -1,4 +1,4 @@
-// Signing up, logging in and leaving.
+// The routes for signing up, logging in and leaving.
 import server/account
 import server/http { Anyone, NoLimit, Request, Response, SignedIn }
 import server/members
