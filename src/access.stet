@@ -7,20 +7,20 @@ import server/saved_state { Tx }
 import ./chart as charts { Chart, TableId }
 import ./meals { MealCounts }
 import ./plan as plans { Plan }
-import ./repair { Suggestions }
+import ./repair { Repairs }
 import ./state { Dispute, Party, Role, State }
 import ./wish as wishing { Wish }
 
 pub type Action =
-  | see_party  // its name, its helpers and its meal counts
-  | plan       // see the chart, add guests, record replies, move guests and make wishes
-  | manage     // helpers, tables, links, pins and disputes
+  | see_party      // its name, its helpers and its meal counts
+  | work_on_chart  // see the chart, add guests, record replies, move guests and make wishes
+  | manage         // helpers, tables, links, pins and disputes
 
 table may(role: Role, action: Action) -> Bool {
-  :host     | _                   => true
-  :relative | :see_party or :plan => true
-  :caterer  | :see_party          => true
-  _         | _                   => false
+  :host     | _                            => true
+  :relative | :see_party or :work_on_chart => true
+  :caterer  | :see_party                   => true
+  _         | _                            => false
 }
 
 // One of a party's helpers. The role and the reader are private, so that handlers can't use them.
@@ -34,7 +34,7 @@ spec fn is_permitted(state: State, party: Str, member: Str, action: Action) -> B
   role = state.helpers.row((party, member)) else return false
   match action {
     :see_party => true
-    :plan => role is :host or role is :relative
+    :work_on_chart => role is :host or role is :relative
     :manage => role is :host
   }
 }
@@ -82,7 +82,7 @@ pub fn party(state: State, viewer: Viewer) -> Party {
 pub fn chart(state: State, viewer: Viewer) -> Chart {
   claim if succeeds { viewer.role is not :caterer }
 
-  if not may(viewer.role, :plan) { fail error.forbidden(code: "not_allowed") }
+  if not may(viewer.role, :work_on_chart) { fail error.forbidden(code: "not_allowed") }
   stored_chart(state, viewer)
 }
 
@@ -98,7 +98,7 @@ fn stored_chart(state: State, viewer: Viewer) -> Chart {
 
 fn read_dispute(viewer: Viewer, stored: Private<Dispute>) -> Dispute? {
   found = try stored.read(viewer.reader)
-  if may(viewer.role, :plan) and viewer.acts_for(found.author) { found } else { none }
+  if may(viewer.role, :work_on_chart) and viewer.acts_for(found.author) { found } else { none }
 }
 
 pub fn dispute(state: State, viewer: Viewer, id: Str) -> Dispute {
@@ -120,7 +120,7 @@ fn read_wish(viewer: Viewer, stored: Private<Wish>) -> Wish? {
   }
 
   found = try stored.read(viewer.reader)
-  if may(viewer.role, :plan) and viewer.acts_for(found.author) { found } else { none }
+  if may(viewer.role, :work_on_chart) and viewer.acts_for(found.author) { found } else { none }
 }
 
 pub fn wish(state: State, viewer: Viewer, id: Str) -> Wish {
@@ -156,20 +156,18 @@ fn visible_wish_ids(state: State, viewer: Viewer) -> Set<Text> {
 }
 
 // Repairs weigh everyone's wishes, but name only those that the viewer may see.
-pub fn repairs(state: State, viewer: Viewer, at: TableId) -> Suggestions {
+pub fn repairs(state: State, viewer: Viewer, at: TableId) -> Repairs {
   claim if succeeds {
     every suggested in result.repairs {
       every id in suggested.broken_wishes { shown_wish(state, viewer, id) is not none }
     }
   }
 
-  var suggestions = repair.suggest(chart(state, viewer), all_wishes(state, viewer), at)
+  var found = repair.suggest(chart(state, viewer), all_wishes(state, viewer), at)
   visible = visible_wish_ids(state, viewer)
-  for edit suggested in suggestions.repairs {
-    suggested.broken_wishes.retain(id => visible.has(id))
-  }
+  for edit suggested in found.repairs { suggested.broken_wishes.retain(id => visible.has(id)) }
 
-  suggestions
+  found
 }
 
 // So does a plan.

@@ -40,12 +40,15 @@ pub fn chart_reply(state: State, caller: Caller, party: Str) -> ChartView {
     state.saved_chart(party) is some(saved)
       and identical(
         result,
-        ChartView(saved, access.wishes(state, access.viewer_for(state, caller, party, :plan))),
+        ChartView(
+          saved,
+          access.wishes(state, access.viewer_for(state, caller, party, :work_on_chart)),
+        ),
       )
   }
 
   // Even a count would give a wish away, so this has only those that the caller may see.
-  viewer = access.viewer_for(state, caller, party, :plan)
+  viewer = access.viewer_for(state, caller, party, :work_on_chart)
   ChartView(access.chart(state, viewer), access.wishes(state, viewer))
 }
 
@@ -86,7 +89,7 @@ fn edit_as_relative(
   database.write(
     request,
     caller,
-    (state, tx) => edit_chart(edit state, edit tx, party, :plan, change),
+    (state, tx) => edit_chart(edit state, edit tx, party, :work_on_chart, change),
   )
 }
 

@@ -104,12 +104,12 @@ pub spec fn is_improvement(before: Chart, after: Chart) -> Bool {
 }
 
 // What moves were suggested as, and what their sender is told once they no longer help.
-pub table Suggestion | advice: error.Sentence {
-  repair             | "That repair is out of date, so ask for repairs again."
-  plan               | "That plan is out of date, so ask for a plan again."
+pub table SuggestionKind | advice: error.Sentence {
+  repair                 | "That repair is out of date, so ask for repairs again."
+  plan                   | "That plan is out of date, so ask for a plan again."
 }
 
-pub spec fn applies_as(kind: Suggestion, chart: Chart, moves: [Move]) -> Bool {
+pub spec fn applies_as(kind: SuggestionKind, chart: Chart, moves: [Move]) -> Bool {
   outcome_of(chart, moves) is :applied
     and after_moves(chart, moves) returns after
     and is_improvement(chart, after)
@@ -118,7 +118,7 @@ pub spec fn applies_as(kind: Suggestion, chart: Chart, moves: [Move]) -> Bool {
 
 // Merges suggested moves, but refuses them if they'd be disputed or no longer help, or if they're a
 // plan that would move a guest who has a seat.
-pub fn merge_suggestion(edit chart: Chart, moves: [Move], kind: Suggestion) -> Outcome {
+pub fn merge_suggestion(edit chart: Chart, moves: [Move], kind: SuggestionKind) -> Outcome {
   claim succeeds
     == (are_allowed(old chart, moves)
       and (are_made(old chart, moves) or applies_as(kind, old chart, moves)))

@@ -110,7 +110,7 @@ test "a guest who has left ten tables needs a version, and remembers no more" {
 }
 
 // Merges suggested moves, and returns their outcome or their refusal's code.
-fn take_suggestion(edit chart: Chart, suggested: [Move], kind: Suggestion) -> Text {
+fn take_suggestion(edit chart: Chart, suggested: [Move], kind: SuggestionKind) -> Text {
   before = copy chart
   outcome = merge_suggestion(edit chart, suggested, kind) catch refusal {
     expect chart == before

@@ -9,9 +9,9 @@ import ./access { Viewer }
 import ./changes
 import ./chart as charts { Chart, GuestId, Move, TableId }
 import ./chart_view { GuestView }
-import ./merge { Outcome, Suggestion }
+import ./merge { Outcome, SuggestionKind }
 import ./plan { Plan }
-import ./repair { Suggestions }
+import ./repair { Repairs }
 import ./state { database, Dispute, State, Verdict }
 
 pub fn add_routes(edit router: http.Router<Text>) {
@@ -37,7 +37,7 @@ data SentMove {
   plan: Bool = false,
 }
 
-fn marked_as(moves: [SentMove]) -> Suggestion? {
+fn marked_as(moves: [SentMove]) -> SuggestionKind? {
   if moves.any(move => move.plan) { return :plan }
   if moves.any(move => move.repair) { :repair } else { none }
 }
@@ -57,10 +57,10 @@ fn submit(caller: SignedIn<Text>, request: Request, party: Str, sent: Submission
     version: move.version,
   })
 
-  suggestion = marked_as(sent.moves)
+  suggested_as = marked_as(sent.moves)
   database.write(request, caller, (state, tx) => {
-    viewer = access.writer_for(state, tx, party, :plan)
-    receipt = save_merge(edit state, edit tx, viewer, moves, suggestion)
+    viewer = access.writer_for(state, tx, party, :work_on_chart)
+    receipt = save_merge(edit state, edit tx, viewer, moves, suggested_as)
     http.json_of(if receipt.outcome is :disputed { 202 } else { 200 }, receipt)
   })
 }
@@ -70,7 +70,7 @@ fn save_merge(
   edit tx: Tx,
   viewer: Viewer,
   moves: [Move],
-  suggestion: Suggestion?,
+  suggested_as: SuggestionKind?,
 ) -> Receipt {
   // What's saved is the merge of these moves into the saved chart, and the receipt says how it
   // went.
@@ -87,7 +87,7 @@ fn save_merge(
 
   // However old a suggestion is, it costs nobody their seat, and opens no dispute. It's only
   // applied if it still helps.
-  claim if succeeds and suggestion is not none {
+  claim if succeeds and suggested_as is not none {
     (old state).saved_chart(viewer.party_id()) is some(was)
       and state.saved_chart(viewer.party_id()) is some(now)
       and changes.unseats_nobody(was, now)
@@ -96,7 +96,7 @@ fn save_merge(
   }
 
   // However old a plan is, everyone who has a seat keeps it, at the same table.
-  claim if succeeds and suggestion == :plan {
+  claim if succeeds and suggested_as == :plan {
     (old state).saved_chart(viewer.party_id()) is some(was)
       and state.saved_chart(viewer.party_id()) is some(now)
       and changes.keeps_sitters_in_place(was, now)
@@ -111,7 +111,7 @@ fn save_merge(
   }
 
   var chart = access.chart(state, viewer)
-  outcome = if suggestion is some(kind) {
+  outcome = if suggested_as is some(kind) {
     merge.merge_suggestion(edit chart, moves, kind)
   } else {
     merge.merge(edit chart, moves)
@@ -126,12 +126,12 @@ fn save_merge(
   Receipt { outcome, dispute: none, guests }
 }
 
-fn suggest_repairs(caller: SignedIn<Text>, request: Request, party: Str, id: Str) -> Suggestions {
+fn suggest_repairs(caller: SignedIn<Text>, request: Request, party: Str, id: Str) -> Repairs {
   database.read(request, state => repairs_reply(state, caller, party, id))
 }
 
-pub fn repairs_reply(state: State, caller: SignedIn<Text>, party: Str, id: Str) -> Suggestions {
-  viewer = access.viewer_for(state, caller, party, :plan)
+pub fn repairs_reply(state: State, caller: SignedIn<Text>, party: Str, id: Str) -> Repairs {
+  viewer = access.viewer_for(state, caller, party, :work_on_chart)
   access.repairs(state, viewer, error.found(TableId.of(id)))
 }
 
@@ -140,7 +140,7 @@ fn suggest_plan(caller: SignedIn<Text>, request: Request, party: Str) -> Plan {
 }
 
 pub fn plan_reply(state: State, caller: SignedIn<Text>, party: Str) -> Plan {
-  access.plan(state, access.viewer_for(state, caller, party, :plan))
+  access.plan(state, access.viewer_for(state, caller, party, :work_on_chart))
 }
 
 // Returns the dispute's id. Sending the same moves again doesn't open a second one.
@@ -176,7 +176,7 @@ fn list_disputes(caller: SignedIn<Text>, request: Request, party: Str) -> Disput
 }
 
 pub fn disputes_reply(state: State, caller: SignedIn<Text>, party: Str) -> Disputes {
-  viewer = access.viewer_for(state, caller, party, :plan)
+  viewer = access.viewer_for(state, caller, party, :work_on_chart)
   chart = access.chart(state, viewer)
   Disputes {
     disputes: access.disputes(state, viewer).map(((id, found)) => DisputeView(chart, id, found)),
@@ -220,7 +220,7 @@ fn settle(
 
 fn remove_dispute(caller: SignedIn<Text>, request: Request, party: Str, id: Str) -> Response {
   database.write(request, caller, (state, tx) => {
-    viewer = access.writer_for(state, tx, party, :plan)
+    viewer = access.writer_for(state, tx, party, :work_on_chart)
     _ = access.dispute(state, viewer, id)
     state.disputes.remove(viewer.key(id))
     http.empty(204)

@@ -88,7 +88,7 @@ pub fn list_and_chart_ignore_hidden_wishes(
   after = outcome(() => wish_routes.list_reply(other, caller, party))
 
   // The two lists have the same wishes, in order of id, so they're the same list.
-  if outcome(() => access.viewer_for(state, caller, party, :plan)) is :replied(viewer) {
+  if outcome(() => access.viewer_for(state, caller, party, :work_on_chart)) is :replied(viewer) {
     (listed, relisted) = (access.wishes(state, viewer), access.wishes(other, viewer))
     prove if is_hidden(rewrite, state, caller.id) { identical(listed, relisted) } by {
       prove every id: Text {

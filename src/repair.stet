@@ -21,7 +21,7 @@ pub data Repair is Json {
 
 fn Repair.unmarked(self) -> List<Move> { @moves.map(marked => marked.move.value) }
 
-pub data Suggestions is Json { overflow: Int, repairs: List<Repair>, search_cut_short: Bool }
+pub data Repairs is Json { overflow: Int, repairs: List<Repair>, search_cut_short: Bool }
 
 spec fn harms_nobody(before: Chart, after: Chart) -> Bool {
   every id, was in before.guests {
@@ -32,7 +32,7 @@ spec fn harms_nobody(before: Chart, after: Chart) -> Bool {
   }
 }
 
-pub fn suggest(chart: Chart, wishes: [(Text, Wish)], at: TableId) -> Suggestions {
+pub fn suggest(chart: Chart, wishes: [(Text, Wish)], at: TableId) -> Repairs {
   // These hold because `try_out` checks each repair, and not because the search is proved.
   claim if succeeds {
     every repair in result.repairs {
@@ -61,7 +61,7 @@ pub fn suggest(chart: Chart, wishes: [(Text, Wish)], at: TableId) -> Suggestions
     try_out(chart, wishes, at, moves)
   })
 
-  Suggestions { overflow: chart.overflow(at), repairs, search_cut_short: found.is_cut_short }
+  Repairs { overflow: chart.overflow(at), repairs, search_cut_short: found.is_cut_short }
 }
 
 // Returns the groups that need seats at some table, and a guest to name each by.

@@ -34,8 +34,7 @@ test "a pinned guest stays, though moving them would be easiest" {
   expect best(chart).unmarked() == moves("mom A B")
 
   chart.set_pinned("kid", true)
-  expect suggest(chart, [], "A")
-    == Suggestions { overflow: 1, repairs: [], search_cut_short: false }
+  expect suggest(chart, [], "A") == Repairs { overflow: 1, repairs: [], search_cut_short: false }
 }
 
 test "a repair keeps wishes if it can, and says which it breaks" {
@@ -58,12 +57,12 @@ test "a child whose adult has declined counts among the guests disturbed" {
 
 test "no repair is offered if the family would still wait" {
   expect suggest(sketch("A4 a b c d mom+kid<+tot<; B1"), [], "A")
-    == Suggestions { overflow: 3, repairs: [], search_cut_short: false }
+    == Repairs { overflow: 3, repairs: [], search_cut_short: false }
 }
 
 test "a table isn't emptied for a family that can never fit there" {
   expect suggest(sketch("A3 a b c mom+kid<+tot<+baby<; B3"), [], "A")
-    == Suggestions { overflow: 4, repairs: [], search_cut_short: false }
+    == Repairs { overflow: 4, repairs: [], search_cut_short: false }
 }
 
 test "no repair is offered if seating anyone would take five moves" {
@@ -256,7 +255,7 @@ fn sets_of_moves(chart: Chart) -> List<List<Move>> {
 }
 
 fn expect_best_repairs(chart: Chart, wishes: [(Text, Wish)]) {
-  Suggestions { repairs, search_cut_short, .. } = suggest(chart, wishes, "A")
+  Repairs { repairs, search_cut_short, .. } = suggest(chart, wishes, "A")
   expect not search_cut_short
 
   first = repairs.first()?.unmarked() else []

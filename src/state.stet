@@ -33,7 +33,8 @@ pub data Invitation { role: Role, host: Text, expires: Moment }
 
 pub type Verdict = accepted | rejected
 
-// Moves that clashed with an earlier one, and weren't made. It's open until it has a verdict.
+// Moves that weren't made, since their sender may not have seen a guest's latest move or link, or a
+// change in their group that would now cost a seat. It's open until it has a verdict.
 pub data Dispute { author: Text, moves: List<Move>, verdict: Verdict? = none }
 
 // Finds disputes by party and member.

@@ -34,7 +34,7 @@ data NewWish is Json { kind: Kind, first: GuestId, second: GuestId, note: Note =
 
 fn add(caller: SignedIn<Text>, request: Request, party: Str, new: NewWish) -> Response {
   database.write(request, caller, (state, tx) => {
-    viewer = access.writer_for(state, tx, party, :plan)
+    viewer = access.writer_for(state, tx, party, :work_on_chart)
     NewWish { kind, first, second, note } = new
     if first == second {
       fail error.bad_request("A wish is about two different guests.")
@@ -65,7 +65,7 @@ fn list(caller: SignedIn<Text>, request: Request, party: Str) -> Wishes {
 }
 
 pub fn list_reply(state: State, caller: SignedIn<Text>, party: Str) -> Wishes {
-  viewer = access.viewer_for(state, caller, party, :plan)
+  viewer = access.viewer_for(state, caller, party, :work_on_chart)
   Wishes(access.chart(state, viewer), access.wishes(state, viewer))
 }
 
@@ -74,7 +74,7 @@ fn remove(caller: SignedIn<Text>, request: Request, party: Str, id: Str) -> Resp
 }
 
 pub fn remove_reply(edit state: State, tx: Tx, party: Str, id: Str) -> Response {
-  viewer = access.writer_for(state, tx, party, :plan)
+  viewer = access.writer_for(state, tx, party, :work_on_chart)
   _ = access.wish(state, viewer, id)
   state.remove_wish(viewer.key(id))
   http.empty(204)

@@ -29,7 +29,7 @@ data Move {
 
 Move is Json { writes_null = true }
 data Moves is Json { moves: List<Move> }
-data Suggestions is Json { repairs: List<Moves> }
+data Repairs is Json { repairs: List<Moves> }
 data Receipt is Json { outcome: Text }
 
 // Starts the server, and waits until it says that it's ready.
@@ -56,7 +56,7 @@ fn Party.submit(self, moves: [Move], outcome: Str) {
 
 fn Party.repairs(self, at: Str) -> List<Moves> {
   asked = Clock.monotonic()
-  found = @api.get_json<Suggestions>("/parties/{@id}/tables/{at}/repairs")
+  found = @api.get_json<Repairs>("/parties/{@id}/tables/{at}/repairs")
   if Clock.monotonic() - asked > 1s { panic("repairs took over a second") }
   found.repairs
 }
