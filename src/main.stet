@@ -17,10 +17,9 @@ import ./chart_routes
 import ./helper_routes
 import ./move_routes
 import ./party_routes
-import ./plan
 import ./privacy
-import ./repair
 import ./state { database }
+import ./suggestion
 import ./wish_routes
 
 // A party's private rows can only be read for one of its helpers, through access.stet.
@@ -42,8 +41,7 @@ claim never uses move_routes.plan_reply except [move_routes.suggest_plan]
 claim never uses chart.Chart.make_moves except [
   move_routes.save_merge,
   move_routes.settle,
-  repair.try_out,
-  plan.try_out,
+  suggestion.try_out,
 ]
 
 // A guest's reply changes only by the route for it.

@@ -6,10 +6,13 @@ import ./chart as charts { Chart, Guest, GuestId, Move, TableId }
 import ./layout { End, Group, Room, Tie }
 import ./merge
 import ./placing
+import ./suggestion
 import ./wish as wishing { Kind, Wish }
 
 // A move as it's suggested, with the mark that tells `POST /moves` that it's part of a plan.
-pub data PlannedMove { move: Flat<Move>, plan: Bool = true }
+pub data PlanMove { move: Flat<Move>, plan: Bool = true }
+
+fn mark(moves: [Move]) -> List<PlanMove> { moves.map(move => PlanMove { move: Flat(move) }) }
 
 pub data NamedGuest { id: GuestId, name: Text }
 
@@ -20,7 +23,7 @@ pub type Why = adult | pinned | group_seated | no_room
 pub data LeftGuest { id: GuestId, name: Text, why: Why }
 
 pub data Plan is Json {
-  moves: List<PlannedMove>,
+  moves: List<PlanMove>,
   tables: List<Gain>,
   left: List<LeftGuest>,
   broken_wishes: List<Text>,
@@ -49,7 +52,7 @@ spec fn gains_seat_at(before: Chart, after: Chart, id: GuestId, at: TableId) -> 
 }
 
 pub fn suggest(chart: Chart, wishes: [(Text, Wish)]) -> Plan {
-  // This holds because `try_out` checks the plan, and not because the search is proved.
+  // This holds because `suggestion.try_out` checks the plan, and not because the search is proved.
   claim result.moves.is_empty() or merge.applies_as(:plan, chart, result.unmarked())
 
   // A plan seats exactly the guests that it lists, where it lists them.
@@ -64,10 +67,9 @@ pub fn suggest(chart: Chart, wishes: [(Text, Wish)]) -> Plan {
   found = placing.find(groups_to_place(chart, leaders, wishes), rooms_without(chart, leaders))
 
   var moves = List<Move>()
-  for group, id in leaders.values() {
+  for group, leader in leaders.values() {
     to = chart.tables.key_at(found.tables[group] else continue)
-    leader = chart.guests[id]
-    moves.push(Move { guest: id, from: leader.table, to, version: leader.trail.version })
+    moves.push(suggestion.move_group(chart, leader, to))
   }
 
   describe(chart, wishes, moves, found.is_cut_short)
@@ -160,42 +162,23 @@ fn add_wish(edit ties: List<Tie>, other: End, kind: Kind) {
   }
 }
 
-// Returns the chart as it would be if the plan were posted.
-fn try_out(chart: Chart, moves: [Move]) -> Chart {
-  claim if moves.is_empty() {
-    identical(result, chart)
-  } else {
-    merge.applies_as(:plan, chart, moves)
-      and merge.after_moves(chart, moves) returns made
-      and identical(result, made)
-  }
-
-  var after = copy chart
-  if moves.is_empty() { return after }
-  outcome = merge.merge_suggestion(edit after, moves, :plan) catch _ {
-    panic("a suggested plan isn't refused")
-  }
-
-  if outcome is not :applied { panic("a suggested plan moves somebody") }
-  after
-}
-
 fn describe(chart: Chart, wishes: [(Text, Wish)], moves: [Move], search_cut_short: Bool) -> Plan {
   claim result.unmarked() == moves
+  claim moves.is_empty() or merge.applies_as(:plan, chart, moves)
   claim if moves.is_empty() {
     lists_gains(result.tables, chart, chart)
   } else {
     merge.after_moves(chart, moves) returns made and lists_gains(result.tables, chart, made)
   }
 
-  after = try_out(chart, moves)
+  after = if moves.is_empty() { copy chart } else { suggestion.try_out(chart, moves, :plan) }
   left = after.guests.filter((_, guest) => guest.is_attending() and not guest.is_seated)
   broken = wishes.filter(
     ((_, wish)) => wish.standing(after) is :broken and wish.standing(chart) is not :broken
   )
 
   Plan {
-    moves: moves.map(move => PlannedMove { move: Flat(move) }),
+    moves: mark(moves),
     tables: gains(chart, after),
     left: left.map((id, guest) => LeftGuest {
       id,

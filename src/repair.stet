@@ -1,19 +1,20 @@
 // Suggests repairs for a table that overflows. chains.stet proposes them, and each is then tried
-// on a copy of the chart, by the same code that makes a relative's moves.
+// on a copy of the chart, by the same code that takes a posted repair.
 import format { Flat }
 import json { Json }
 import ./chains { Group, Tie }
 import ./chart as charts { Chart, GuestId, Move, TableId }
 import ./merge
+import ./suggestion
 import ./wish as wishing { Wish }
 
 // A move as it's suggested, with the mark that tells `POST /moves` that it's part of a repair.
-pub data MarkedMove { move: Flat<Move>, repair: Bool = true }
+pub data RepairMove { move: Flat<Move>, repair: Bool = true }
 
-fn mark(moves: [Move]) -> List<MarkedMove> { moves.map(move => MarkedMove { move: Flat(move) }) }
+fn mark(moves: [Move]) -> List<RepairMove> { moves.map(move => RepairMove { move: Flat(move) }) }
 
 pub data Repair is Json {
-  moves: List<MarkedMove>,
+  moves: List<RepairMove>,
   disturbed: List<GuestId>,  // every attending guest who would change tables
   overflow_left: Int,
   broken_wishes: List<Text>,
@@ -33,7 +34,8 @@ spec fn harms_nobody(before: Chart, after: Chart) -> Bool {
 }
 
 pub fn suggest(chart: Chart, wishes: [(Text, Wish)], at: TableId) -> Repairs {
-  // These hold because `try_out` checks each repair, and not because the search is proved.
+  // These hold because `suggestion.try_out` checks each repair, and not because the search is
+  // proved.
   claim if succeeds {
     every repair in result.repairs {
       merge.after_moves(chart, repair.unmarked()) returns after and harms_nobody(chart, after)
@@ -51,14 +53,10 @@ pub fn suggest(chart: Chart, wishes: [(Text, Wish)], at: TableId) -> Repairs {
 
   found = chains.find(groups, room, chart.table_position(at))
   repairs = found.chains.map(chain => {
-    moves = chain.hops.map(hop => Move {
-      guest: leaders[hop.group],
-      from: chart.tables.key_at(groups[hop.group].table),
-      to: chart.tables.key_at(hop.to),
-      version: chart.guests[leaders[hop.group]].trail.version,
-    })
-
-    try_out(chart, wishes, at, moves)
+    moves = chain.hops.map(
+      hop => suggestion.move_group(chart, leaders[hop.group], chart.tables.key_at(hop.to))
+    )
+    describe(chart, wishes, at, moves)
   })
 
   Repairs { overflow: chart.overflow(at), repairs, search_cut_short: found.is_cut_short }
@@ -108,17 +106,11 @@ fn groups_at_tables(chart: Chart, wishes: [(Text, Wish)]) -> (List<Group>, List<
   (groups.values(), leaders)
 }
 
-fn try_out(chart: Chart, wishes: [(Text, Wish)], at: TableId, moves: [Move]) -> Repair {
+fn describe(chart: Chart, wishes: [(Text, Wish)], at: TableId, moves: [Move]) -> Repair {
   claim merge.after_moves(chart, result.unmarked()) returns made and harms_nobody(chart, made)
   claim merge.applies_as(:repair, chart, result.unmarked())
 
-  var after = copy chart
-  outcome = merge.merge_suggestion(edit after, moves, :repair) catch _ {
-    panic("a suggested repair isn't refused")
-  }
-
-  if outcome is not :applied { panic("a suggested repair moves somebody") }
-
+  after = suggestion.try_out(chart, moves, :repair)
   disturbed = chart.guests.filter(
     (id, guest) => guest.is_attending() and after.guests[id].table != guest.table
   )
