@@ -142,3 +142,10 @@ pub spec fn records_group_changes(before: Chart, after: Chart) -> Bool {
     }
   }
 }
+
+// The guests' trails record every move, link and change in a group.
+pub spec fn updates_trails(before: Chart, after: Chart) -> Bool {
+  records_moves(before, after)
+    and records_links(before, after)
+    and records_group_changes(before, after)
+}

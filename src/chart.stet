@@ -2,6 +2,9 @@
 //
 // A guest is first placed at a table, along with their group, and then given a seat there if there
 // is room. So a table can overflow, but those who don't fit stay unseated, and nobody is bumped.
+//
+// A helper whose name ends in `_without_seating` may change guests' tables, and leaves it to its
+// caller to give out seats. One that ends in `_in_place` doesn't change anyone's table either.
 part chart_steps
 
 import error
@@ -83,10 +86,12 @@ pub type Chart {
   claim every method except [set_card] { changes.keeps_replies(old self, self) }
   claim every method except [
     make_moves,
+    make_moves_without_seating,
     place_group,
     link,
-    bring_together,
+    link_without_seating,
     set_adult,
+    set_adult_without_seating,
     remove_table,
   ] { changes.moves_nobody(old self, self) }
   claim every method { changes.seats_groups_together(old self, self) }
@@ -259,8 +264,7 @@ pub fn Chart.set_card(edit self, id: GuestId, take card: Card) {
 
 // For when a group is split, loses a guest, or changes in who can sit.
 fn Chart.record_group_change(edit self, group: Int) {
-  claim identical(@tables, old @tables) and @next_group == old @next_group
-  claim every id: GuestId { @guests.has(id) == (old @guests).has(id) }
+  claim has_same_guests(old self, self) and @next_group == old @next_group
   claim every id, was in old @guests {
     @guests.get(id) is some(now)
       and now == Guest { ..was, trail: now.trail }
@@ -300,49 +304,32 @@ pub fn Chart.link(edit self, id: GuestId, other: GuestId) {
   claim if succeeds { @guests.get(id)?.group == @guests.get(other)?.group }
   claim every guest: GuestId { @guests.get(guest)?.adult == (old @guests).get(guest)?.adult }
 
-  @bring_together(id, other)
+  @link_without_seating(id, other)
   @seat_waiting()
 }
 
-// Joins two guests' groups, at the other's table, or at this guest's if the other has none. It
-// gives out no seats, since the edit may yet change who needs one.
-fn Chart.bring_together(edit self, id: GuestId, other: GuestId) {
+// Joins two guests' groups, at the other's table, or at this guest's if the other has none.
+fn Chart.link_without_seating(edit self, id: GuestId, other: GuestId) {
   claim only_regroups(old self, self)
   claim if succeeds { joins(old self, self, id, other) }
 
   (joining, joined) = (@find_guest(id).group, @find_guest(other).group)
+  if joining == joined { return }
   at = @guests[other].table else @guests[id].table
-  @place_group(joining, at)
-  @place_group(joined, at)
-  prove every each, was in old @guests {
-    @guests.get(each) is some(now) and now.group == was.group and now.adult == was.adult
-  }
-
-  spec placed = self
-  prove every each: GuestId { @guests.has(each) == (old @guests).has(each) }
-
-  // The moves are recorded up to this chart, and the link after it.
-  prove changes.records_moves(old self, placed)
-  if joining != joined { @join_groups(joining, joined, at) }
-  prove every each, was in old @guests {
-    placed.guests.get(each) is some(now)
-      and now.trail.version >= was.trail.version
-      and (now.table == was.table or now.trail.has_stayed(was.table))
-  }
-
-  prove changes.records_links(placed, self)
-  prove changes.records_links(old self, self)
+  moving = if @guests[other].table is none { joined } else { joining }
+  @place_group(moving, at)
+  @link_in_place(joining, joined, at)
 }
 
 // Makes one group of two that are at the same table.
-fn Chart.join_groups(edit self, joining: Int, joined: Int, at: TableId?) {
+fn Chart.link_in_place(edit self, joining: Int, joined: Int, at: TableId?) {
   proved require joined < @next_group
   proved require every _, guest in @guests {
     if guest.group == joining or guest.group == joined { guest.table == at }
   }
 
-  claim identical(@tables, old @tables)
-  claim every id: GuestId { @guests.has(id) == (old @guests).has(id) }
+  // The second claim is written out, since the prover gets the loop's invariant from it.
+  claim has_same_guests(old self, self)
   claim every id, was in old @guests {
     @guests.get(id) is some(now)
       and if was.group == joining or was.group == joined {
@@ -410,46 +397,41 @@ pub fn Chart.set_adult(edit self, child: GuestId, adult: GuestId) {
   _ = @find_adult(adult)
   @check_childless(child)
   changes_tables = @find_guest(child).table != @guests[adult].table
-  if @guests[child].adult is not none and @guests[child].group != @guests[adult].group {
-    @put_adult(child, none)
-    spec freed = self
-    @split_off(child)
-    proof leaving_keeps_rules(old self, freed, self, child, adult)
-  }
+  @set_adult_without_seating(child, adult)
+  @seat_movers_first(if changes_tables { [child] } else { [] })
+}
 
-  spec parted = self
-  prove is_ready_for_adult(old self, parted, child, adult)
-  @bring_together(child, adult)
-  spec joined = self
-  prove every _, guest in @guests { guest.adult != child }
-  @put_adult(child, adult)
-  spec adopted = self
-  proof adoption_keeps_rules(old self, parted, joined, adopted, child, adult)
+// Seats have to wait until the end, since who can sit depends on the child's new adult.
+fn Chart.set_adult_without_seating(edit self, child: GuestId, adult: GuestId) {
+  proved require can_adopt(self, child, adult)
+  claim keeps_all_rules(old self, self)
 
-  // The guests who moved sit first, or someone who's waiting could take the child's own seat.
-  if changes_tables { @seat_group_of(child) }
-  spec moved = self
-  proof seatings_add_up(old self, adopted, moved)
-  @seat_waiting()
-  prove only_seats(adopted, self)
-  proof seating_keeps_rules(old self, adopted, self)
+  @leave_old_group(child, adult)
+  @link_without_seating(child, adult)
+  @set_adult_in_place(child, adult)
+}
+
+// Gives a child a group of their own, if they have an adult who isn't in the new one's group.
+fn Chart.leave_old_group(edit self, child: GuestId, new_adult: GuestId) {
+  proved require can_adopt(self, child, new_adult)
+  claim is_ready_for_adult(old self, self, child, new_adult)
+
+  if @guests[child].adult is none or @guests[child].group == @guests[new_adult].group { return }
+  @set_adult_in_place(child, none)
+  @split_off(child)
 }
 
 pub fn Chart.clear_adult(edit self, child: GuestId) {
   _ = @find_guest(child)
-  @put_adult(child, none)
+  @set_adult_in_place(child, none)
   @seat_waiting()
 }
 
 // Gives a child an adult from their own group, or none. The child stands if that adult has no seat.
-fn Chart.put_adult(edit self, child: GuestId, adult: GuestId?) {
+fn Chart.set_adult_in_place(edit self, child: GuestId, adult: GuestId?) {
   proved require @guests.has(child)
   proved require if adult is some(id) {
-    id != child
-      and @guests.get(id) is some(found)
-      and found.adult is none
-      and found.group == @guests[child].group
-      and every _, guest in @guests { guest.adult != child }
+    can_adopt(self, child, id) and @guests[id].group == @guests[child].group
   }
 
   claim only_changes_adult(old self, self, child, adult)
@@ -467,10 +449,8 @@ pub Move is Json { writes_null = true }
 
 // Moves change no table, reply or link, and leave pinned guests and other groups where they were.
 pub spec fn moves_only_movers(before: Chart, after: Chart, moves: [Move]) -> Bool {
-  identical(after.tables, before.tables)
-    and changes.records_moves(before, after)
-    and keeps_group_rules(before, after)
-    and every id: GuestId { after.guests.has(id) == before.guests.has(id) }
+  has_same_guests(before, after)
+    and keeps_all_rules(before, after)
     and every id, was in before.guests {
       after.guests.get(id) is some(now)
         and now == Guest { ..was, table: now.table, is_seated: now.is_seated, trail: now.trail }
@@ -479,16 +459,6 @@ pub spec fn moves_only_movers(before: Chart, after: Chart, moves: [Move]) -> Boo
               now.table == was.table and (now.is_seated or not was.is_seated)
             }
     }
-}
-
-// Most proofs about moves only pass these on to `State.rules`, and are quicker for not looking
-// inside.
-pub spec fn keeps_group_rules(before: Chart, after: Chart) -> Bool {
-  opaque
-  changes.seats_groups_together(before, after)
-    and changes.spares_old_groups(before, after)
-    and changes.records_links(before, after)
-    and changes.records_group_changes(before, after)
 }
 
 // The moves name real guests and tables, move no pinned guest, and agree on where each group goes.
@@ -505,49 +475,37 @@ pub spec fn can_place(chart: Chart, moves: [Move]) -> Bool {
   }
 }
 
+pub spec fn are_made(chart: Chart, moves: [Move]) -> Bool {
+  every move in moves {
+    chart.guests.get(move.guest) is some(guest) and guest.table == move.to
+  }
+}
+
 // Makes the moves from wherever their guests are now. If this fails, discard the chart, since some
 // may have been made.
 pub fn Chart.make_moves(edit self, moves: [Move]) {
   claim moves_only_movers(old self, self, moves)
-  claim can_place(old self, moves)
-    == (succeeds and every move in moves {
-      @guests.get(move.guest) is some(now) and now.table == move.to
-    })
+  claim can_place(old self, moves) == (succeeds and are_made(self, moves))
 
-  changing_tables = moves.filter(move => @guests.get(move.guest)?.table != move.to)
+  movers =
+    moves.filter(move => @guests.get(move.guest)?.table != move.to).map(move => copy move.guest)
+  @make_moves_without_seating(moves)
+  @seat_movers_first(movers)
+}
+
+fn Chart.make_moves_without_seating(edit self, moves: [Move]) {
+  claim moves_only_movers(old self, self, moves)
+  claim can_place(old self, moves) == (succeeds and are_made(self, moves))
+
   for done, move in moves {
-    // Moves that agree on where each group goes don't undo each other.
-    invariant if can_place(old self, moves) {
-      every made in moves[..done] {
-        @guests.get(made.guest) is some(now) and now.table == made.to
-      }
-    }
+    invariant moves_only_movers(old self, self, moves) and only_places(old self, self)
 
-    proof same_groups(old self, self)
+    // Moves that agree on where each group goes don't undo each other.
+    invariant if can_place(old self, moves) { are_made(self, moves[..done]) }
+
     if move.to is some(to) { _ = @find_table(to) }
     @place_group(@find_guest(move.guest).group, move.to)
   }
-
-  // The guests who moved sit first, or someone who's waiting could take a seat in mid-swap.
-  spec placed = self
-  prove every id, now in @guests {
-    (old @guests).get(id) is some(was)
-      and if now.is_seated { was.is_seated and was.table == now.table }
-  }
-
-  prove moves_only_movers(old self, placed, moves)
-  for move in changing_tables {
-    invariant only_seats(placed, self) and changes.seats_groups_together(old self, self)
-
-    spec earlier = self
-    @seat_group_of(move.guest)
-    proof seatings_add_up(old self, earlier, self)
-  }
-
-  spec moved = self
-  @seat_waiting()
-  proof seatings_add_up(old self, moved, self)
-  proof same_groups(old self, self)
 }
 
 fn pinned() -> error.Error {
@@ -556,8 +514,7 @@ fn pinned() -> error.Error {
 
 fn Chart.place_group(edit self, group: Int, to: TableId?) {
   proved require if to is some(at) { @tables.has(at) }
-  claim identical(@tables, old @tables)
-  claim every id: GuestId { @guests.has(id) == (old @guests).has(id) }
+  claim has_same_guests(old self, self)
   claim every id, was in old @guests {
     @guests.get(id) is some(now)
       and now
@@ -584,15 +541,6 @@ fn Chart.place_group(edit self, group: Int, to: TableId?) {
   }
 }
 
-// The charts differ only in that some guests have sat down.
-spec fn only_seats(before: Chart, after: Chart) -> Bool {
-  identical(after.tables, before.tables)
-    and every id: GuestId { after.guests.has(id) == before.guests.has(id) }
-    and every id, was in before.guests {
-      after.guests.get(id) == was or after.guests.get(id) == Guest { ..was, is_seated: true }
-    }
-}
-
 fn Chart.waits_in(self, group: Int, guest: Guest) -> Bool {
   guest.group == group and not guest.is_seated and @can_sit(guest)
 }
@@ -616,7 +564,7 @@ fn Chart.seat_group_of(edit self, id: GuestId) {
   }
 
   for done, member in waiting {
-    invariant every other: GuestId { @guests.has(other) == (old @guests).has(other) }
+    invariant has_same_guests(old self, self)
     invariant every other, was in old @guests {
       @guests.get(other) == Guest { ..was, is_seated: was.is_seated or waiting[..done].has(other) }
     }
@@ -637,4 +585,18 @@ fn Chart.seat_waiting(edit self) {
   for id in @guests.keys() {
     if @guests[id].is_attending() and not @guests[id].is_seated { @seat_group_of(id) }
   }
+}
+
+// Gives out free seats, but first to the groups of these guests, who have just changed tables.
+// Otherwise someone who's waiting could take a mover's seat in mid-swap.
+fn Chart.seat_movers_first(edit self, movers: [GuestId]) {
+  claim only_seats(old self, self) and keeps_all_rules(old self, self)
+
+  for id in movers {
+    invariant only_seats(old self, self) and keeps_all_rules(old self, self)
+
+    @seat_group_of(id)
+  }
+
+  @seat_waiting()
 }

@@ -1,25 +1,36 @@
 // Lemmas for edits that take a chart through several steps, since its rules are about the whole
-// edit. Nothing calls this code.
+// edit, and the terms that say what each step does. None of this code runs.
+//
+// The prover applies a lemma that has an `about` line by itself, wherever the claims of an edit's
+// steps mention those terms. So the edits needn't keep the charts in between, or cite the lemma.
 part of chart
 
+// The tables are the same, and no guest has been added or deleted.
 spec fn has_same_guests(before: Chart, after: Chart) -> Bool {
   identical(after.tables, before.tables)
     and every id: GuestId { after.guests.has(id) == before.guests.has(id) }
 }
 
-proof fn seatings_add_up(first: Chart, middle: Chart, last: Chart) {
-  require changes.seats_groups_together(first, middle)
-  require only_seats(middle, last) and changes.seats_groups_together(middle, last)
+// Every rule that `State.rules` has for an edit to a chart, whoever makes it, for an edit that
+// changes no reply. Most proofs only pass these on, and are quicker for not looking inside.
+spec fn keeps_all_rules(before: Chart, after: Chart) -> Bool {
+  opaque
+  changes.keeps_pinned_in_place(before, after)
+    and changes.keeps_replies(before, after)
+    and changes.seats_groups_together(before, after)
+    and changes.spares_old_groups(before, after)
+    and changes.updates_trails(before, after)
+}
 
-  claim changes.seats_groups_together(first, last)
-
-  prove every id, now in last.guests {
-    middle.guests.get(id) is some(was) and last.can_sit(now) == middle.can_sit(was)
+// The charts differ only in that some guests have sat down.
+spec fn only_seats(before: Chart, after: Chart) -> Bool {
+  has_same_guests(before, after) and every id, was in before.guests {
+    after.guests.get(id) == was or after.guests.get(id) == Guest { ..was, is_seated: true }
   }
 }
 
 // An edit that leaves every link and reply alone has no change in a group to record.
-proof fn same_groups(before: Chart, after: Chart) {
+proof fn same_groups_record_nothing(before: Chart, after: Chart) {
   require has_same_guests(before, after)
   require every id, was in before.guests {
     after.guests.get(id) is some(now)
@@ -30,13 +41,6 @@ proof fn same_groups(before: Chart, after: Chart) {
 
   claim changes.records_links(before, after) and changes.records_group_changes(before, after)
   claim changes.spares_old_groups(before, after)
-}
-
-spec fn records_all(before: Chart, after: Chart) -> Bool {
-  has_same_guests(before, after)
-    and changes.records_moves(before, after)
-    and changes.records_links(before, after)
-    and changes.records_group_changes(before, after)
 }
 
 // Nobody changes tables, or is joined by anyone.
@@ -51,11 +55,12 @@ spec fn keeps_stays(before: Chart, after: Chart) -> Bool {
   }
 }
 
-proof fn records_add_up(first: Chart, middle: Chart, last: Chart) {
-  require records_all(first, middle) and records_all(middle, last)
+proof fn trails_add_up(first: Chart, middle: Chart, last: Chart) {
+  require has_same_guests(first, middle) and changes.updates_trails(first, middle)
+  require has_same_guests(middle, last) and changes.updates_trails(middle, last)
   require keeps_stays(first, middle) or keeps_stays(middle, last)
 
-  claim records_all(first, last)
+  claim changes.updates_trails(first, last)
 
   prove changes.records_moves(first, last)
   prove changes.records_group_changes(first, last)
@@ -63,20 +68,21 @@ proof fn records_add_up(first: Chart, middle: Chart, last: Chart) {
   prove if keeps_stays(middle, last) { changes.records_links(first, last) }
 }
 
-spec fn keeps_rules(before: Chart, after: Chart) -> Bool {
-  changes.keeps_pinned_in_place(before, after)
-    and changes.keeps_replies(before, after)
-    and changes.spares_old_groups(before, after)
-    and records_all(before, after)
-}
-
 proof fn seating_keeps_rules(first: Chart, middle: Chart, last: Chart) {
-  require keeps_rules(first, middle) and only_seats(middle, last)
+  require has_same_guests(first, middle) and keeps_all_rules(first, middle)
+  require only_seats(middle, last) and changes.seats_groups_together(middle, last)
 
-  claim keeps_rules(first, last)
+  about keeps_all_rules(first, middle), only_seats(middle, last)
 
-  same_groups(middle, last)
-  records_add_up(first, middle, last)
+  claim keeps_all_rules(first, last)
+
+  same_groups_record_nothing(middle, last)
+  trails_add_up(first, middle, last)
+  prove every id, now in last.guests {
+    middle.guests.get(id) is some(was) and last.can_sit(now) == middle.can_sit(was)
+  }
+
+  prove changes.seats_groups_together(first, last)
 }
 
 // The guest and their children now have that group, which was empty. If that leaves anyone behind,
@@ -99,7 +105,7 @@ spec fn splits(before: Chart, after: Chart, id: GuestId, group: Int) -> Bool {
 proof fn split_is_recorded(before: Chart, after: Chart, id: GuestId, group: Int) {
   require splits(before, after, id, group) and before.guests.has(id)
 
-  claim records_all(before, after) and keeps_stays(before, after)
+  claim changes.updates_trails(before, after) and keeps_stays(before, after)
 
   prove every other, now in after.guests {
     before.guests.get(other) is some(was) and after.can_sit(now) == before.can_sit(was)
@@ -116,6 +122,29 @@ spec fn only_regroups(before: Chart, after: Chart) -> Bool {
   }
 }
 
+// Only guests' tables have changed. No pinned guest has moved, each move is recorded, and nobody
+// has sat down.
+spec fn only_places(before: Chart, after: Chart) -> Bool {
+  has_same_guests(before, after)
+    and changes.keeps_pinned_in_place(before, after)
+    and changes.records_moves(before, after)
+    and every id, was in before.guests {
+      after.guests.get(id) is some(now)
+        and now == Guest { ..was, table: now.table, is_seated: now.is_seated, trail: now.trail }
+        and if now.is_seated { was.is_seated and was.table == now.table }
+    }
+}
+
+proof fn placing_keeps_rules(before: Chart, after: Chart) {
+  require only_places(before, after)
+
+  about only_places(before, after)
+
+  claim keeps_all_rules(before, after)
+
+  same_groups_record_nothing(before, after)
+}
+
 // The two guests' groups are now one, and nobody else is touched.
 spec fn joins(before: Chart, after: Chart, id: GuestId, other: GuestId) -> Bool {
   before.guests.get(id) is some(joining)
@@ -128,6 +157,15 @@ spec fn joins(before: Chart, after: Chart, id: GuestId, other: GuestId) -> Bool 
           now == was
         }
     }
+}
+
+// The adult is another guest, who isn't a child, and the child is nobody's adult.
+spec fn can_adopt(chart: Chart, child: GuestId, adult: GuestId) -> Bool {
+  child != adult
+    and chart.guests.has(child)
+    and chart.guests.get(adult) is some(found)
+    and found.adult is none
+    and every _, guest in chart.guests { guest.adult != child }
 }
 
 // The child has that adult now, and may have stood up. Nobody else's seat or adult has changed.
@@ -146,7 +184,8 @@ spec fn only_changes_adult(before: Chart, after: Chart, child: GuestId, adult: G
 
 // A child who had an adult is in the new one's group, or else alone. Nobody has sat down.
 spec fn is_ready_for_adult(before: Chart, after: Chart, child: GuestId, adult: GuestId) -> Bool {
-  keeps_rules(before, after)
+  has_same_guests(before, after)
+    and keeps_all_rules(before, after)
     and keeps_stays(before, after)
     and before.guests.has(child)
     and before.guests.has(adult)
@@ -177,15 +216,17 @@ proof fn leaving_keeps_rules(
   require first.guests.get(child)?.adult is not none and first.guests.has(adult)
   require first.guests[child].group != first.guests[adult].group
   require every _, guest in first.guests { guest.adult != child }
-  require only_changes_adult(first, freed, child, none) and records_all(first, freed)
+  require only_changes_adult(first, freed, child, none) and changes.updates_trails(first, freed)
   require splits(freed, last, child, freed.next_group)
+
+  about only_changes_adult(first, freed, child, none), is_ready_for_adult(first, last, child, adult)
 
   claim is_ready_for_adult(first, last, child, adult)
 
   split_is_recorded(freed, last, child, freed.next_group)
-  records_add_up(first, freed, last)
+  trails_add_up(first, freed, last)
   prove keeps_stays(first, last)
-  prove keeps_rules(first, last)
+  prove keeps_all_rules(first, last)
 }
 
 proof fn adoption_keeps_rules(
@@ -199,13 +240,18 @@ proof fn adoption_keeps_rules(
   require is_ready_for_adult(first, parted, child, adult)
   require only_regroups(parted, joined)
     and joins(parted, joined, child, adult)
-    and keeps_rules(parted, joined)
-  require only_changes_adult(joined, last, child, adult) and records_all(joined, last)
+    and changes.updates_trails(parted, joined)
+    and changes.keeps_pinned_in_place(parted, joined)
+  require only_changes_adult(joined, last, child, adult) and changes.updates_trails(joined, last)
 
-  claim keeps_rules(first, last) and changes.seats_groups_together(first, last)
+  about is_ready_for_adult(first, parted, child, adult),
+    joins(parted, joined, child, adult),
+    only_changes_adult(joined, last, child, adult)
 
-  records_add_up(first, parted, joined)
-  records_add_up(first, joined, last)
+  claim keeps_all_rules(first, last)
+
+  trails_add_up(first, parted, joined)
+  trails_add_up(first, joined, last)
   prove changes.keeps_pinned_in_place(first, last) and changes.keeps_replies(first, last)
   prove changes.seats_groups_together(first, last)
   if first.guests[child].adult is not none {

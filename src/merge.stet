@@ -6,7 +6,7 @@ part merge_history
 
 import error
 import ./changes
-import ./chart as charts { Chart, Guest, GuestId, Move }
+import ./chart as charts { Chart, Guest, GuestId, Move, are_made }
 
 pub type Outcome =
   | applied
@@ -32,12 +32,6 @@ spec fn unseats_unawares(chart: Chart, moves: [Move]) -> Bool {
   )
     and after_moves(chart, moves) returns after
     and not changes.unseats_nobody(chart, after)
-}
-
-spec fn are_made(chart: Chart, moves: [Move]) -> Bool {
-  every move in moves {
-    chart.guests.get(move.guest) is some(guest) and guest.table == move.to
-  }
 }
 
 spec fn are_allowed(chart: Chart, moves: [Move]) -> Bool {

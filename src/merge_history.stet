@@ -69,11 +69,7 @@ spec fn was_made_from(move: Move, seen: Chart) -> Bool {
 
 // `State.rules` proves this of every change.
 spec fn is_recorded(saved: [Chart]) -> Bool {
-  every i in 1..saved.size {
-    changes.records_moves(saved[i - 1], saved[i])
-      and changes.records_links(saved[i - 1], saved[i])
-      and changes.records_group_changes(saved[i - 1], saved[i])
-  }
+  every i in 1..saved.size { changes.updates_trails(saved[i - 1], saved[i]) }
 }
 
 spec fn deletes_no_table(saved: [Chart]) -> Bool {
