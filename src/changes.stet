@@ -2,6 +2,23 @@
 // may save.
 import ./chart { Chart, Guest, GuestId, TableId }
 
+// The rules for any edit to a chart, whoever makes it. Most proofs only pass them on, and are
+// quicker for not looking inside.
+pub spec fn keeps_all_rules(before: Chart, after: Chart) -> Bool {
+  opaque
+
+  // A pinned guest never changes tables.
+  keeps_pinned_in_place(before, after)
+    // A change that moves anyone changes no reply, so it can't reseat a guest who has declined.
+    and (moves_nobody(before, after) or keeps_replies(before, after))
+    // A group's members who wait for room sit down together or not at all.
+    and seats_groups_together(before, after)
+    // Replacing a child's adult never moves or unseats anyone else in the child's old group.
+    and spares_old_groups(before, after)
+    // A merge can tell which moves are older than a move, a link or a change in a group.
+    and updates_trails(before, after)
+}
+
 pub spec fn keeps_pinned_in_place(before: Chart, after: Chart) -> Bool {
   every id, was in before.guests {
     if was.is_pinned and after.guests.get(id) is some(now) { now.table == was.table }

@@ -99,6 +99,8 @@ pub type Chart {
   claim every method { changes.records_moves(old self, self) }
   claim every method { changes.records_links(old self, self) }
   claim every method { changes.records_group_changes(old self, self) }
+  // This sums up those rules, so that the routes' proofs needn't go through them one by one.
+  claim every pub method { changes.keeps_all_rules(old self, self) }
 
 pub Chart is store.Row
 pub Chart is Equal
@@ -404,7 +406,7 @@ pub fn Chart.set_adult(edit self, child: GuestId, adult: GuestId) {
 // Seats have to wait until the end, since who can sit depends on the child's new adult.
 fn Chart.set_adult_without_seating(edit self, child: GuestId, adult: GuestId) {
   proved require can_adopt(self, child, adult)
-  claim keeps_all_rules(old self, self)
+  claim changes.keeps_all_rules(old self, self)
 
   @leave_old_group(child, adult)
   @link_without_seating(child, adult)
@@ -450,7 +452,7 @@ pub Move is Json { writes_null = true }
 // Moves change no table, reply or link, and leave pinned guests and other groups where they were.
 pub spec fn moves_only_movers(before: Chart, after: Chart, moves: [Move]) -> Bool {
   has_same_guests(before, after)
-    and keeps_all_rules(before, after)
+    and changes.keeps_all_rules(before, after)
     and every id, was in before.guests {
       after.guests.get(id) is some(now)
         and now == Guest { ..was, table: now.table, is_seated: now.is_seated, trail: now.trail }
@@ -590,10 +592,10 @@ fn Chart.seat_waiting(edit self) {
 // Gives out free seats, but first to the groups of these guests, who have just changed tables.
 // Otherwise someone who's waiting could take a mover's seat in mid-swap.
 fn Chart.seat_movers_first(edit self, movers: [GuestId]) {
-  claim only_seats(old self, self) and keeps_all_rules(old self, self)
+  claim only_seats(old self, self) and changes.keeps_all_rules(old self, self)
 
   for id in movers {
-    invariant only_seats(old self, self) and keeps_all_rules(old self, self)
+    invariant only_seats(old self, self) and changes.keeps_all_rules(old self, self)
 
     @seat_group_of(id)
   }

@@ -11,17 +11,6 @@ spec fn has_same_guests(before: Chart, after: Chart) -> Bool {
     and every id: GuestId { after.guests.has(id) == before.guests.has(id) }
 }
 
-// Every rule that `State.rules` has for an edit to a chart, whoever makes it, for an edit that
-// changes no reply. Most proofs only pass these on, and are quicker for not looking inside.
-spec fn keeps_all_rules(before: Chart, after: Chart) -> Bool {
-  opaque
-  changes.keeps_pinned_in_place(before, after)
-    and changes.keeps_replies(before, after)
-    and changes.seats_groups_together(before, after)
-    and changes.spares_old_groups(before, after)
-    and changes.updates_trails(before, after)
-}
-
 // The charts differ only in that some guests have sat down.
 spec fn only_seats(before: Chart, after: Chart) -> Bool {
   has_same_guests(before, after) and every id, was in before.guests {
@@ -69,12 +58,12 @@ proof fn trails_add_up(first: Chart, middle: Chart, last: Chart) {
 }
 
 proof fn seating_keeps_rules(first: Chart, middle: Chart, last: Chart) {
-  require has_same_guests(first, middle) and keeps_all_rules(first, middle)
+  require has_same_guests(first, middle) and changes.keeps_all_rules(first, middle)
   require only_seats(middle, last) and changes.seats_groups_together(middle, last)
 
-  about keeps_all_rules(first, middle), only_seats(middle, last)
+  about changes.keeps_all_rules(first, middle), only_seats(middle, last)
 
-  claim keeps_all_rules(first, last)
+  claim changes.keeps_all_rules(first, last)
 
   same_groups_record_nothing(middle, last)
   trails_add_up(first, middle, last)
@@ -140,7 +129,7 @@ proof fn placing_keeps_rules(before: Chart, after: Chart) {
 
   about only_places(before, after)
 
-  claim keeps_all_rules(before, after)
+  claim changes.keeps_all_rules(before, after)
 
   same_groups_record_nothing(before, after)
 }
@@ -185,7 +174,8 @@ spec fn only_changes_adult(before: Chart, after: Chart, child: GuestId, adult: G
 // A child who had an adult is in the new one's group, or else alone. Nobody has sat down.
 spec fn is_ready_for_adult(before: Chart, after: Chart, child: GuestId, adult: GuestId) -> Bool {
   has_same_guests(before, after)
-    and keeps_all_rules(before, after)
+    and changes.keeps_all_rules(before, after)
+    and changes.keeps_replies(before, after)
     and keeps_stays(before, after)
     and before.guests.has(child)
     and before.guests.has(adult)
@@ -226,7 +216,7 @@ proof fn leaving_keeps_rules(
   split_is_recorded(freed, last, child, freed.next_group)
   trails_add_up(first, freed, last)
   prove keeps_stays(first, last)
-  prove keeps_all_rules(first, last)
+  prove changes.keeps_all_rules(first, last)
 }
 
 proof fn adoption_keeps_rules(
@@ -248,7 +238,7 @@ proof fn adoption_keeps_rules(
     joins(parted, joined, child, adult),
     only_changes_adult(joined, last, child, adult)
 
-  claim keeps_all_rules(first, last)
+  claim changes.keeps_all_rules(first, last)
 
   trails_add_up(first, parted, joined)
   trails_add_up(first, joined, last)

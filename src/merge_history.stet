@@ -67,7 +67,7 @@ spec fn was_made_from(move: Move, seen: Chart) -> Bool {
     and (move.version is none or move.version == guest.trail.version)
 }
 
-// `State.rules` proves this of every change.
+// `State.rules` proves this of every change to a chart.
 spec fn is_recorded(saved: [Chart]) -> Bool {
   every i in 1..saved.size { changes.updates_trails(saved[i - 1], saved[i]) }
 }

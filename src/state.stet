@@ -1,4 +1,6 @@
-// The stored data, and the rules that every change to it has to pass.
+// The stored data. state_rules.stet has the rules that every change to it has to pass.
+part state_rules
+
 import server/members { Members }
 import server/private_rows { Private }
 import server/saved_state { Tx }
@@ -160,162 +162,5 @@ pub fn State.remove_member(edit self, edit tx: Tx, _member_id: Str) {
   for (party, member) in @helpers.all_with_key(it => it.member, tx.user_id).keys() {
     @remove_helper(party, member)
     if not @has_host(party, tx.members) { @remove_party(party) }
-  }
-}
-
-// `dispute` is what a change by this member saves under that id.
-spec fn is_opened_or_settled(
-  before: State,
-  after: State,
-  party: Str,
-  id: Str,
-  dispute: Dispute,
-  member: Str,
-) -> Bool {
-  (was, now) = (before.saved_chart(party), after.saved_chart(party))
-  earlier = before.saved_dispute(party, id)
-  verdict = dispute.verdict else return earlier is none and identical(was, now)
-  before.helpers.row((party, member)) == :host
-    and earlier == Dispute { ..dispute, verdict: none }
-    and match verdict {
-      :rejected => identical(was, now)
-      :accepted => was is some(old_chart)
-        and now is some(new_chart)
-        and merge.makes(old_chart, new_chart, dispute.moves)
-    }
-}
-
-pub State is saved_state.Stored {
-  keeps_members = true
-
-  // A write that repeats an idempotency key gets its first reply, with no check of the caller. So
-  // that stops for a helper who may now see less than they did.
-  fn add_to_change(before: State, edit after: State, edit tx: Tx) {
-    _ = after.helpers.all_changes(before.helpers, ((_, member), was, now) => {
-      if was is not none and now != :host { tx.withhold_stored_responses(member) }
-      true
-    })
-  }
-
-  fn rules(before: State, after: State, edit tx: Tx) {
-    // A new table won't compile until it's listed here.
-    State { parties, helpers, invitations, charts: _, disputes, wishes } = after
-
-    is_hosted = helpers.all_changes(
-      before.helpers,
-      ((party, _), _, _) => not parties.has(party) or after.has_host(party, tx.members),
-    )
-    tx.guard_rule("a party has a host", is_hosted, message: "A party needs at least one host.")
-
-    few_helpers =
-      helpers.all_changes(before.helpers, ((party, _), _, _) => helpers.count_under(party) <= 100)
-    tx.guard_rule(
-      "a party has at most 100 helpers",
-      few_helpers,
-      message: "This party has too many helpers.",
-    )
-
-    few_invitations = invitations.all_changes(
-      before.invitations,
-      ((party, _), _, _) => invitations.count_under(party) <= 100,
-    )
-    tx.guard_rule(
-      "a party has at most 100 invitations",
-      few_invitations,
-      message: "This party has too many unused invitations.",
-    )
-
-    few_disputes = disputes.all_changes(
-      before.disputes,
-      ((party, _), _, _) => disputes.count_under(party) <= 1_000,
-    )
-    tx.guard_rule(
-      "a party has at most 1,000 disputes",
-      few_disputes,
-      message: "This party has too many disputes. Delete some old ones.",
-    )
-
-    few_wishes =
-      wishes.all_changes(before.wishes, ((party, _), _, _) => wishes.count_under(party) <= 2_000)
-    tx.guard_rule(
-      "a party has at most 2,000 wishes",
-      few_wishes,
-      message: "This party has too many wishes.",
-    )
-
-    few_parties = parties.size() <= before.parties.size()
-      or parties.count_by(it => it.creator, tx.user_id) <= 20
-    tx.guard_rule(
-      "a member starts at most 20 parties",
-      few_parties,
-      message: "You have too many parties.",
-    )
-
-    // These are proved of every route and job, so they needn't run. What's true of every chart,
-    // such as that only attending guests have seats, is claimed of the type in chart.stet.
-    if not tx.skips_proof {
-      // A pinned guest never changes tables.
-      proved require every party: Text {
-        if before.saved_chart(party) is some(was) and after.saved_chart(party) is some(now) {
-          changes.keeps_pinned_in_place(was, now)
-        }
-      }
-
-      // A change that moves anyone changes no reply, so it can't reseat a guest who has declined.
-      proved require every party: Text {
-        if before.saved_chart(party) is some(was) and after.saved_chart(party) is some(now) {
-          changes.moves_nobody(was, now) or changes.keeps_replies(was, now)
-        }
-      }
-
-      // A group's members who wait for room sit down together or not at all.
-      proved require every party: Text {
-        if before.saved_chart(party) is some(was) and after.saved_chart(party) is some(now) {
-          changes.seats_groups_together(was, now)
-        }
-      }
-
-      // Replacing a child's adult never moves or unseats anyone else in the child's old group.
-      proved require every party: Text {
-        if before.saved_chart(party) is some(was) and after.saved_chart(party) is some(now) {
-          changes.spares_old_groups(was, now)
-        }
-      }
-
-      // Every move and link is recorded, so that a merge can tell which moves are older.
-      proved require every party: Text {
-        if before.saved_chart(party) is some(was) and after.saved_chart(party) is some(now) {
-          changes.records_moves(was, now) and changes.records_links(was, now)
-        }
-      }
-
-      // So is every change in who is in a group, or in which of them can sit.
-      proved require every party: Text {
-        if before.saved_chart(party) is some(was) and after.saved_chart(party) is some(now) {
-          changes.records_group_changes(was, now)
-        }
-      }
-
-      // Only a party's hosts and relatives change its chart, and only hosts arrange it.
-      proved require every party: Text {
-        if before.saved_chart(party) is some(was) and after.saved_chart(party) is some(now) {
-          match before.helpers.row((party, tx.user_id)) {
-            some(:host) => true
-            some(:relative) => changes.keeps_arrangements(was, now)
-            some(:caterer) | none => identical(was, now)
-          }
-        }
-      }
-
-      // A dispute gets one verdict, from a host, and its moves are made just when it's accepted.
-      proved require every party: Text {
-        every id: Text {
-          if after.saved_dispute(party, id) is some(dispute)
-              and before.saved_dispute(party, id) != dispute {
-            is_opened_or_settled(before, after, party, id, dispute, tx.user_id)
-          }
-        }
-      }
-    }
   }
 }
