@@ -4,7 +4,7 @@
 // is room. So a table can overflow, but those who don't fit stay unseated, and nobody is bumped.
 //
 // A helper whose name ends in `_without_seating` may change guests' tables, and leaves it to its
-// caller to give out seats. One that ends in `_in_place` doesn't change anyone's table either.
+// caller to give out seats. One that ends in `_in_place` changes no table and gives out no seat.
 part chart_steps
 
 import error
